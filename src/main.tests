@@ -1,0 +1,62 @@
+// These tests run the real main on a simulated network and clock.
+import tasks
+import server/scenarios { checkpoint, send_sigterm, udp_connect_to, write_bytes }
+
+with scenarios
+
+fn with_relay(scenario: fn()) {
+  scenarios.run(main, settings: ["--listen", "127.0.0.1:8090"], scenario)
+}
+
+// Sends a datagram, unless it's empty, and returns the next one that arrives in time.
+fn ask(caller: Str, datagram: Str, limit: Duration = 100ms) -> Text {
+  write_bytes(caller, datagram, limit).bytes().utf8_lossy()
+}
+
+fn hear(caller: Str, limit: Duration = 100ms) -> Text { ask(caller, "", limit) }
+
+fn join(caller: Str, name: Str) -> Text {
+  udp_connect_to(caller, 8090)
+  ask(caller, "join {name}")
+}
+
+fn pair(first: Str, second: Str, name: Str) {
+  expect join(first, name) == "waiting"
+  expect join(second, name) == "paired" and hear(first) == "paired"
+}
+
+test "packets go both ways, and only to the partner" {
+  with_relay(() => {
+    pair("ann", "bo", "call")
+    pair("cy", "di", "other")
+    expect ask("ann", "send hello") == "" and hear("bo") == "data hello"
+    expect ask("bo", "send ") == "" and hear("ann") == "data "
+    expect hear("cy") == "" and hear("di") == ""
+  })
+}
+
+test "a caller without a partner is told so" {
+  with_relay(() => {
+    pair("ann", "bo", "call")
+    expect join("cy", "call") == "taken" and ask("cy", "send hello") == "alone"
+    expect join("cy", "other") == "waiting" and ask("cy", "send hello") == "alone"
+    expect join("ann", "other") == "busy"
+    expect ask("ann", "nonsense") == "" and hear("bo") == ""
+  })
+}
+
+test "of three callers who ask for a name at once, two get it" {
+  with_relay(() => {
+    answers = simulate(only: [], () => tasks.map_index(3, i => join("caller-{i}", "call")))
+    expect answers.sorted() == ["paired", "taken", "waiting"]
+  })
+}
+
+test "the relay stops promptly when it's told to" {
+  with_relay(() => {
+    pair("ann", "bo", "call")
+    since = checkpoint()
+    send_sigterm()
+    expect since.exit_codes() == [0] and checkpoint().at - since.at < 1000
+  })
+}

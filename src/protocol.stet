@@ -1,0 +1,34 @@
+// What callers and the relay say to each other. Each datagram is one message.
+
+const max_name_size = 32
+
+const name_characters =
+  ascii_set_where(c => c is 'a'..='z' | 'A'..='Z' | '0'..='9' | '-' | '_' | '.')
+
+pub type Request = join(name: Str) | send(payload: [u8])
+
+// No answer is also a request, so two relays can't be made to talk to each other forever.
+pub type Answer =
+  | waiting  // The caller has a seat, and its partner hasn't come yet.
+  | paired   // Both callers are here.
+  | taken    // Two others have that name.
+  | busy     // The caller is in a pair with another name.
+  | full     // There's no room for another pair.
+  | alone    // The caller has no partner, so its packet went nowhere.
+
+fn parse_name(word: [u8]) -> Str? {
+  if not 1 <= word.size <= max_name_size { return none }
+  if not word.all(c => name_characters.has(c)) { return none }
+  word.utf8()
+}
+
+pub fn parse(datagram: [u8]) -> Request? {
+  if datagram.strip_prefix("send ") is some(payload) { return :send(payload) }
+  match datagram.words().list() {
+    [verb, name] if verb == "join" => :join(try parse_name(name))
+    else => none
+  }
+}
+
+// The datagram that takes a payload to the partner. It's the same size as the one that brought it.
+pub fn delivery(payload: [u8]) -> List<u8> { concat(["data ", payload]) }
