@@ -15,10 +15,13 @@ fn ask(caller: Str, datagram: Str, limit: Duration = 100ms) -> Text {
 
 fn hear(caller: Str, limit: Duration = 100ms) -> Text { ask(caller, "", limit) }
 
-fn join(caller: Str, name: Str) -> Text {
+fn ticket(caller: Str) -> Text {
   udp_connect_to(caller, 8090)
-  ask(caller, "join {name}")
+  offer = ask(caller, "join any 0000000000000000")
+  offer.strip_prefix("ticket ") else panic("no ticket was offered")
 }
+
+fn join(caller: Str, name: Str) -> Text { ask(caller, "join {name} {ticket(caller)}") }
 
 fn pair(first: Str, second: Str, name: Str) {
   expect join(first, name) == "waiting"
@@ -42,6 +45,14 @@ test "a caller without a partner is told so" {
     expect join("cy", "other") == "waiting" and ask("cy", "send hello") == "alone"
     expect join("ann", "other") == "busy"
     expect ask("ann", "nonsense") == "" and hear("bo") == ""
+  })
+}
+
+test "a ticket is only good for the address that it was sent to" {
+  with_relay(() => {
+    own = ticket("ann")
+    expect ask("ann", "join call {ticket("bo")}") == "ticket {own}"
+    expect join("cy", "call") == "waiting"
   })
 }
 

@@ -1,11 +1,12 @@
 // What callers and the relay say to each other. Each datagram is one message.
+import ./tickets
 
 const max_name_size = 32
 
 const name_characters =
   ascii_set_where(c => c is 'a'..='z' | 'A'..='Z' | '0'..='9' | '-' | '_' | '.')
 
-pub type Request = join(name: Str) | send(payload: [u8])
+pub type Request = join(name: Str, ticket: [u8]) | send(payload: [u8])
 
 // No answer is also a request, so two relays can't be made to talk to each other forever.
 pub type Answer =
@@ -25,10 +26,15 @@ fn parse_name(word: [u8]) -> Str? {
 pub fn parse(datagram: [u8]) -> Request? {
   if datagram.strip_prefix("send ") is some(payload) { return :send(payload) }
   match datagram.words().list() {
-    [verb, name] if verb == "join" => :join(try parse_name(name))
+    [verb, name, ticket] if verb == "join" and ticket.size == tickets.size => {
+      :join(try parse_name(name), ticket)
+    }
     else => none
   }
 }
+
+// The answer to a request that has the wrong ticket.
+pub fn ticket_offer(ticket: Str) -> Text { "ticket {ticket}" }
 
 // The datagram that takes a payload to the partner. It's the same size as the one that brought it.
 pub fn delivery(payload: [u8]) -> List<u8> { concat(["data ", payload]) }

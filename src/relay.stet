@@ -3,14 +3,15 @@
 import net
 import ./pairs { Pairs }
 import ./protocol { Answer }
+import ./tickets { Tickets }
 
 const max_udp_size = 65_536
 
-type Relay { socket: read net.Socket, pairs: Pairs<net.Peer> = Pairs() }
+type Relay { socket: read net.Socket, tickets: Tickets, pairs: Pairs<net.Peer> = Pairs() }
 
 // Serves until the task is canceled or the socket fails.
 pub fn run(socket: net.Socket) {
-  var relay = Relay { socket }, datagram = List<u8>()
+  var relay = Relay { socket, tickets: Tickets() }, datagram = List<u8>()
   loop {
     datagram.clear()
     match Udp.receive(relay.socket, edit datagram, max_udp_size) {
@@ -23,9 +24,17 @@ pub fn run(socket: net.Socket) {
 
 fn Relay.handle(edit self, caller: net.Peer, datagram: [u8]) {
   match protocol.parse(datagram) else return {
-    :join(name) => @join(caller, name)
+    :join(name, ticket) => if @check_ticket(caller, ticket) { @join(caller, name) }
     :send(payload) => @forward(caller, payload)
   }
+}
+
+// Returns whether the ticket is the caller's own, and sends it the right one if it isn't.
+fn Relay.check_ticket(self, caller: net.Peer, given: [u8]) -> Bool {
+  ticket = @tickets.ticket_for(caller) else return false
+  if tickets.matches(ticket, given) { return true }
+  _ = Udp.reply(@socket, caller, protocol.ticket_offer(ticket))
+  false
 }
 
 fn Relay.join(edit self, caller: net.Peer, name: Str) {
