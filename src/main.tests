@@ -1,6 +1,6 @@
 // These tests run the real main on a simulated network and clock.
 import tasks
-import server/scenarios { checkpoint, send_sigterm, udp_connect_to, write_bytes }
+import server/scenarios { checkpoint, send_sigterm, udp_connect_to, wait, write_bytes }
 
 with scenarios
 
@@ -18,10 +18,12 @@ fn hear(caller: Str, limit: Duration = 100ms) -> Text { ask(caller, "", limit) }
 fn ticket(caller: Str) -> Text {
   udp_connect_to(caller, 8090)
   offer = ask(caller, "join any 0000000000000000")
-  offer.strip_prefix("ticket ") else panic("no ticket was offered")
+  offer.strip_prefix("use ") else panic("no ticket was offered")
 }
 
 fn join(caller: Str, name: Str) -> Text { ask(caller, "join {name} {ticket(caller)}") }
+
+fn leave(caller: Str) -> Text { ask(caller, "leave {ticket(caller)}") }
 
 fn pair(first: Str, second: Str, name: Str) {
   expect join(first, name) == "waiting"
@@ -51,8 +53,30 @@ test "a caller without a partner is told so" {
 test "a ticket is only good for the address that it was sent to" {
   with_relay(() => {
     own = ticket("ann")
-    expect ask("ann", "join call {ticket("bo")}") == "ticket {own}"
+    expect ask("ann", "join call {ticket("bo")}") == "use {own}"
     expect join("cy", "call") == "waiting"
+  })
+}
+
+test "leaving ends the pair for both callers, and takes a ticket" {
+  with_relay(() => {
+    pair("ann", "bo", "call")
+    expect ask("bo", "leave 0000000000000000").starts_with("use ") and hear("ann") == ""
+    expect leave("bo") == "ended" and hear("ann") == "ended"
+    expect leave("bo") == "ended" and ask("ann", "send hello") == "alone"
+    pair("cy", "ann", "call")
+  })
+}
+
+test "a pair lasts as long as both callers keep speaking" {
+  with_relay(() => {
+    pair("ann", "bo", "call")
+    wait(50s)
+    expect join("bo", "call") == "paired"
+    expect ask("ann", "send one") == "" and hear("bo") == "data one"
+    wait(50s)
+    expect ask("ann", "send two") == "" and hear("bo") == "data two"
+    expect hear("ann", limit: 12s) == "ended" and hear("bo") == "ended"
   })
 }
 

@@ -18,6 +18,6 @@ test "nothing that the relay says is a request" (payload: List<u8>) {
 
 test "a forged request brings back no more bytes than it had" {
   expect parse("join a {each("", "0", blank[1..])}") is none
-  expect ticket_offer(blank).size <= "join a {blank}".size
+  expect ticket_offer(blank).size <= each("join a {blank}", "leave {blank}").size
   expect Answer.alone.name.size <= "send ".size
 }

@@ -1,31 +1,42 @@
 // The loop that serves the callers. One task does all the receiving and sending, so nothing can
 // change the order of a flow's packets on their way in or out.
 import net
+import tasks
 import ./pairs { Pairs }
 import ./protocol { Answer }
 import ./tickets { Tickets }
 
 const max_udp_size = 65_536
+const tidy_period = 1s
 
 type Relay { socket: read net.Socket, tickets: Tickets, pairs: Pairs<net.Peer> = Pairs() }
 
 // Serves until the task is canceled or the socket fails.
 pub fn run(socket: net.Socket) {
   var relay = Relay { socket, tickets: Tickets() }, datagram = List<u8>()
+  var tidy_at = Clock.monotonic() + tidy_period
   loop {
+    now = Clock.monotonic()
+    if now >= tidy_at {
+      relay.tidy(now)
+      tidy_at = now + tidy_period
+    }
+
     datagram.clear()
-    match Udp.receive(relay.socket, edit datagram, max_udp_size) {
-      :ok(_, caller) => relay.handle(caller, datagram)
+    match tasks.limit_waits(tidy_at - now, () => Udp.receive(socket, edit datagram, max_udp_size)) {
+      :ok(_, caller) => relay.handle(caller, datagram, Clock.monotonic())
       :refused | :timed_out => {}
-      :closed | :canceled | :malformed => return
+      :canceled => if tasks.is_canceled() { return }
+      :closed | :malformed => return
     }
   }
 }
 
-fn Relay.handle(edit self, caller: net.Peer, datagram: [u8]) {
+fn Relay.handle(edit self, caller: net.Peer, datagram: [u8], now: MonotonicTime) {
   match protocol.parse(datagram) else return {
-    :join(name, ticket) => if @check_ticket(caller, ticket) { @join(caller, name) }
-    :send(payload) => @forward(caller, payload)
+    :join(name, ticket) => if @check_ticket(caller, ticket) { @join(caller, name, now) }
+    :send(payload) => @forward(caller, payload, now)
+    :leave(ticket) => if @check_ticket(caller, ticket) { @leave(caller) }
   }
 }
 
@@ -37,8 +48,8 @@ fn Relay.check_ticket(self, caller: net.Peer, given: [u8]) -> Bool {
   false
 }
 
-fn Relay.join(edit self, caller: net.Peer, name: Str) {
-  joined = @pairs.join(caller, name) catch refusal {
+fn Relay.join(edit self, caller: net.Peer, name: Str, now: MonotonicTime) {
+  joined = @pairs.join(caller, host_key(caller), name, now) catch refusal {
     return @answer(caller, match refusal {
       :taken => :taken
       :busy => :busy
@@ -51,7 +62,26 @@ fn Relay.join(edit self, caller: net.Peer, name: Str) {
   if joined is :completed { @answer(@caller_in(seat), :paired) }
 }
 
-fn Relay.forward(self, caller: net.Peer, payload: [u8]) {
+fn host_key(caller: net.Peer) -> pairs.HostKey {
+  endpoint = caller.endpoint() else panic("the relay listens on an IP address")
+  net.PeerKey.of(endpoint.address, secret: 0, is_public: false).subnet
+}
+
+fn Relay.leave(edit self, caller: net.Peer) {
+  seat = @pairs.seat_of(caller) else return @answer(caller, :ended)
+  @end_pair(seat.name)
+}
+
+fn Relay.tidy(edit self, now: MonotonicTime) {
+  for name in @pairs.silent(now) { @end_pair(name) }
+}
+
+fn Relay.end_pair(edit self, name: Str) {
+  for caller in @pairs.end(name) { @answer(caller, :ended) }
+}
+
+fn Relay.forward(edit self, caller: net.Peer, payload: [u8], now: MonotonicTime) {
+  @pairs.mark_heard(caller, now)
   seat = @pairs.partner_seat(caller) else return @answer(caller, :alone)
   _ = Udp.reply(@socket, @caller_in(seat), protocol.delivery(payload))
 }
