@@ -1,0 +1,24 @@
+// What became of the packets of one flow, or of many.
+
+pub type DropReason =
+  | early          // Its flow stayed backed up.
+  | no_room        // Memory ran out, and its flow held the most.
+  | undeliverable  // It was too large, its pair ended, or the system wouldn't send it.
+
+pub data Counts {
+  received: Int = 0,
+  delivered: Int = 0,
+  dropped_early: Int = 0,
+  dropped_for_room: Int = 0,
+  undeliverable: Int = 0,
+}
+
+pub fn Counts.add_drop(edit self, reason: DropReason) {
+  match reason {
+    :early => @dropped_early += 1
+    :no_room => @dropped_for_room += 1
+    :undeliverable => @undeliverable += 1
+  }
+}
+
+pub fn Counts.dropped(self) -> Int { @dropped_early + @dropped_for_room + @undeliverable }

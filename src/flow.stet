@@ -1,0 +1,61 @@
+// One pair's queue. Packets join it at the back, and only ever leave from the front.
+import ./counts { Counts, DropReason }
+import ./packet { Packet, max_cost }
+
+// The bytes that each flow is granted in a round. It's enough for any one packet.
+pub const turn_size = max_cost
+
+// What a flow may still send: one turn, and a remainder that was too small for its next packet.
+pub type Credit = Int where 0 <= it < turn_size + max_cost
+
+pub type Flow {
+  pub readonly waiting: Deque<Packet> = Deque(),
+  pub readonly counts: Counts = Counts {},
+
+  // A new flow has no credit until the next round, so leaving and joining again gains nothing.
+  pub readonly credit: Credit = 0,
+  pub readonly sent_this_round: Credit = 0,
+  pub readonly sent_last_round: Credit = 0,
+}
+
+pub fn Flow.new() -> Flow { Flow {} }
+
+// The credit stays as it is, even if the queue was empty. Topping it up here, as the usual FQ-CoDel
+// does, would reward a pause.
+pub fn Flow.push(edit self, take packet: Packet) {
+  @counts.received += 1
+  @waiting.push_back(packet)
+}
+
+// Returns how many bytes the flow will have sent in this round and the last, once its next packet
+// has gone. It's none if there's no next packet, or not enough credit for it.
+pub fn Flow.weight(self) -> Int? {
+  cost = (try @waiting.first()).cost()
+  if cost <= @credit { @sent_last_round + @sent_this_round + cost } else { none }
+}
+
+pub fn Flow.send_oldest(edit self) -> Packet {
+  require @weight() is not none
+
+  packet = @waiting.pop_front() else never
+  @credit -= packet.cost()
+  @sent_this_round += packet.cost()
+  @counts.delivered += 1
+  packet
+}
+
+pub fn Flow.drop_oldest(edit self, reason: DropReason) {
+  require not @waiting.is_empty()
+
+  @waiting.pop_front()
+  @counts.add_drop(reason)
+}
+
+// A flow with nothing waiting loses what it didn't use, so credit can't be saved up.
+pub fn Flow.start_round(edit self) {
+  require @weight() is none
+
+  @credit = turn_size + if @waiting.is_empty() { 0 } else { @credit }
+  @sent_last_round = @sent_this_round
+  @sent_this_round = 0
+}

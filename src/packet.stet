@@ -1,0 +1,15 @@
+import ./pairs { Side }
+
+// The IPv4 and UDP headers cross the line too.
+pub const header_size = 28
+pub const max_cost = 1500
+pub const max_datagram_size = max_cost - header_size
+
+// The bytes that a packet takes on the line, and in the queues' memory.
+pub type Cost = Int where header_size <= it <= max_cost
+
+pub type Datagram = List<u8> where it.size <= max_datagram_size
+
+pub data Packet { datagram: Datagram, to: Side, arrived_at: MonotonicTime }
+
+pub fn Packet.cost(self) -> Cost { @datagram.size + header_size }

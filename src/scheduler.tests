@@ -1,0 +1,89 @@
+import ./fixtures { packet_costing }
+import ./packet { Cost }
+
+fn scheduler_of(names: [Str]) -> Scheduler {
+  var scheduler = Scheduler()
+  for name in names { scheduler.open(name) }
+  scheduler
+}
+
+fn Scheduler.add_many(edit self, name: Str, count: Int, cost: Cost) {
+  for _ in 0..count { @add(name, packet_costing(cost)) }
+}
+
+// Sends some packets, and joins their flows' names.
+fn Scheduler.serve(edit self, count: Int) -> Text {
+  var order = ""
+  for _ in 0..count { order.add(@next()?.name else "-") }
+  order
+}
+
+test "heavy flows get equal bytes, whatever the size of their packets" {
+  var scheduler = scheduler_of(["a", "b"])
+  scheduler.add_many("a", 100, cost: 1000)
+  scheduler.add_many("b", 400, cost: 250)
+  order = scheduler.serve(150)
+  expect order.count("a") == 30 and order.count("b") == 120
+}
+
+test "a light flow goes next, wherever in a round its packet arrives" {
+  var scheduler = scheduler_of(["a", "b", "c", "v"])
+  for name in ["a", "b", "c"] { scheduler.add_many(name, 50, cost: 1500) }
+  for _ in 0..30 {
+    expect scheduler.serve(1) != "v"
+    scheduler.add_many("v", 1, cost: 200)
+    expect scheduler.serve(1) == "v"
+  }
+}
+
+test "a flow whose queue empties after every packet gets no more than a steady one" {
+  var scheduler = scheduler_of(["p", "s"]), order = ""
+  cost = each(100, 750, 1400, 1500)
+  scheduler.add_many("s", 200, cost)
+  for _ in 0..200 {
+    if scheduler.flows["p"].waiting.is_empty() { scheduler.add_many("p", 1, cost) }
+    order.add(scheduler.serve(1))
+    expect (order.count("p") - order.count("s")) * cost <= 1500
+  }
+}
+
+test "a flow that pauses until the next round is still heavy" {
+  var scheduler = scheduler_of(["p", "a", "b", "v"])
+  for name in ["a", "b"] { scheduler.add_many(name, 9, cost: 1000) }
+  scheduler.add_many("p", 1, cost: 1500)
+  expect scheduler.serve(4) == "abpa"
+  scheduler.add_many("p", 1, cost: 1500)
+  scheduler.add_many("v", 1, cost: 200)
+  expect scheduler.serve(2) == "vb"
+}
+
+test "a quiet flow can't save up its turns" {
+  var scheduler = scheduler_of(["q", "s"])
+  scheduler.add_many("s", 30, cost: 1500)
+  expect scheduler.serve(20) == "s".repeat(20)
+  scheduler.add_many("q", 10, cost: 1500)
+  expect scheduler.serve(11).count("q") == 6
+}
+
+test "leaving and joining again earns no extra turns" {
+  var scheduler = scheduler_of(["r", "s"]), order = ""
+  scheduler.add_many("s", 50, cost: 1500)
+  for _ in 0..50 {
+    if scheduler.flows["r"].waiting.is_empty() {
+      _ = scheduler.close("r")
+      scheduler.open("r")
+      scheduler.add_many("r", 1, cost: 1500)
+    }
+
+    order.add(scheduler.serve(1))
+    expect order.count("r") <= order.count("s") + 1
+  }
+}
+
+test "a closed flow's waiting packets are counted as dropped" {
+  var scheduler = scheduler_of(["a"])
+  scheduler.add_many("a", 5, cost: 100)
+  expect scheduler.serve(2) == "aa"
+  expect scheduler.close("a") == Counts { received: 5, delivered: 2, undeliverable: 3 }
+  expect scheduler.serve(1) == "-"
+}
