@@ -10,6 +10,7 @@ pub type Credit = Int where 0 <= it < turn_size + max_cost
 
 pub type Flow {
   pub readonly waiting: Deque<Packet> = Deque(),
+  pub readonly held: Size = 0,  // the cost of all that's waiting
   pub readonly counts: Counts = Counts {},
 
   // A new flow has no credit until the next round, so leaving and joining again gains nothing.
@@ -24,6 +25,7 @@ pub fn Flow.new() -> Flow { Flow {} }
 // does, would reward a pause.
 pub fn Flow.push(edit self, take packet: Packet) {
   @counts.received += 1
+  @held += packet.cost()
   @waiting.push_back(packet)
 }
 
@@ -38,6 +40,7 @@ pub fn Flow.send_oldest(edit self) -> Packet {
   require @weight() is not none
 
   packet = @waiting.pop_front() else never
+  @held -= packet.cost()
   @credit -= packet.cost()
   @sent_this_round += packet.cost()
   @counts.delivered += 1
@@ -47,7 +50,8 @@ pub fn Flow.send_oldest(edit self) -> Packet {
 pub fn Flow.drop_oldest(edit self, reason: DropReason) {
   require not @waiting.is_empty()
 
-  @waiting.pop_front()
+  packet = @waiting.pop_front() else never
+  @held -= packet.cost()
   @counts.add_drop(reason)
 }
 
@@ -59,3 +63,5 @@ pub fn Flow.start_round(edit self) {
   @sent_last_round = @sent_this_round
   @sent_this_round = 0
 }
+
+pub fn Flow.release_spare_memory(edit self) { @waiting.shrink_to_fit() }

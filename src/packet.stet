@@ -8,6 +8,9 @@ pub const max_datagram_size = max_cost - header_size
 // The bytes that a packet takes on the line, and in the queues' memory.
 pub type Cost = Int where header_size <= it <= max_cost
 
+// How many bytes may be waiting, in all flows together.
+pub type Memory = Int where max_cost <= it <= 1 << 30, "has to be from 1500 to 1073741824"
+
 pub type Datagram = List<u8> where it.size <= max_datagram_size
 
 pub data Packet { datagram: Datagram, to: Side, arrived_at: MonotonicTime }

@@ -6,12 +6,16 @@
 // how much.
 import ./counts { Counts }
 import ./flow { Flow }
-import ./packet { Packet }
+import ./packet { Memory, Packet }
 
 // Each flow is kept under its pair's name.
-pub type Scheduler { pub readonly flows: Map<Text, Flow> = Map() }
+pub type Scheduler {
+  pub readonly memory: Memory,
+  pub readonly flows: Map<Text, Flow> = Map(),
+  pub readonly held: Size = 0,
+}
 
-pub fn Scheduler.new() -> Scheduler { Scheduler {} }
+pub fn Scheduler.new(memory: Memory) -> Scheduler { Scheduler { memory } }
 
 pub fn Scheduler.open(edit self, name: Str) {
   if not @flows.has(name) { @flows[name] = Flow() }
@@ -20,13 +24,39 @@ pub fn Scheduler.open(edit self, name: Str) {
 // Drops whatever the flow has waiting, and returns its final counts.
 pub fn Scheduler.close(edit self, name: Str) -> Counts {
   var flow = @flows.swap_remove(name) else panic("only an open flow is closed")
+  @held -= flow.held
   while not flow.waiting.is_empty() { flow.drop_oldest(:undeliverable) }
   flow.counts
 }
 
+// Queues a packet. If memory overflows, whichever flow holds the most loses its oldest packets.
 pub fn Scheduler.add(edit self, name: Str, take packet: Packet) {
   edit flow = @flows.get(name) else panic("only an open flow is sent packets")
+  @held += packet.cost()
   flow.push(packet)
+  while @held > @memory {
+    edit fattest = @flows.get(fattest_name(@flows) else never) else never
+    held_before = fattest.held
+    fattest.drop_oldest(:no_room)
+    @held -= held_before - fattest.held
+  }
+}
+
+fn fattest_name(flows: Map<Text, Flow>) -> Text? {
+  var best: Str? = none, most_held = 0
+  for name, flow in flows {
+    if flow.held > most_held {
+      best = name
+      most_held = flow.held
+    }
+  }
+
+  best
+}
+
+// Call this now and then, or each flow would keep room for the longest queue that it ever had.
+pub fn Scheduler.release_spare_memory(edit self) {
+  for _, edit flow in @flows { flow.release_spare_memory() }
 }
 
 pub data Departure { name: Text, packet: Packet }
@@ -39,7 +69,9 @@ pub fn Scheduler.next(edit self) -> Departure? {
   }
 
   edit flow = @flows.get(name) else never
-  Departure { name, packet: flow.send_oldest() }
+  packet = flow.send_oldest()
+  @held -= packet.cost()
+  Departure { name, packet }
 }
 
 // Finds the lightest flow that has credit for its next packet.

@@ -1,8 +1,8 @@
 import ./fixtures { packet_costing }
 import ./packet { Cost }
 
-fn scheduler_of(names: [Str]) -> Scheduler {
-  var scheduler = Scheduler()
+fn scheduler_of(names: [Str], memory: Memory = 1 << 20) -> Scheduler {
+  var scheduler = Scheduler(memory)
   for name in names { scheduler.open(name) }
   scheduler
 }
@@ -86,4 +86,28 @@ test "a closed flow's waiting packets are counted as dropped" {
   expect scheduler.serve(2) == "aa"
   expect scheduler.close("a") == Counts { received: 5, delivered: 2, undeliverable: 3 }
   expect scheduler.serve(1) == "-"
+}
+
+test "memory can be filled to the last byte" {
+  var scheduler = scheduler_of(["a"], memory: 3000)
+  scheduler.add_many("a", 3, cost: 1000)
+  expect scheduler.held == 3000 and scheduler.flows["a"].counts.dropped() == 0
+  scheduler.add_many("a", 1, cost: 28)
+  expect scheduler.held == 2028 and scheduler.flows["a"].counts.dropped_for_room == 1
+}
+
+test "when memory is full, the download makes room for the call" {
+  var scheduler = scheduler_of(["v", "d"], memory: 15_000)
+  scheduler.add_many("d", 10, cost: 1500)
+  scheduler.add_many("v", 8, cost: 200)
+  expect scheduler.flows["d"].counts.dropped_for_room == 2
+  scheduler.add_many("d", 100, cost: 1500)
+  expect scheduler.flows["v"].waiting.size == 8 and scheduler.flows["d"].waiting.size == 8
+}
+
+test "a large packet can push out many small ones" {
+  var scheduler = scheduler_of(["small", "large"], memory: 5000)
+  scheduler.add_many("small", 100, cost: 50)
+  scheduler.add_many("large", 1, cost: 1500)
+  expect scheduler.flows["small"].counts.dropped_for_room == 30 and scheduler.held == 5000
 }
