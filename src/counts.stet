@@ -22,3 +22,13 @@ pub fn Counts.add_drop(edit self, reason: DropReason) {
 }
 
 pub fn Counts.dropped(self) -> Int { @dropped_early + @dropped_for_room + @undeliverable }
+
+pub fn Counts.plus(self, other: Counts) -> Counts {
+  Counts {
+    received: @received + other.received,
+    delivered: @delivered + other.delivered,
+    dropped_early: @dropped_early + other.dropped_early,
+    dropped_for_room: @dropped_for_room + other.dropped_for_room,
+    undeliverable: @undeliverable + other.undeliverable,
+  }
+}

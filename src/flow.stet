@@ -55,6 +55,16 @@ pub fn Flow.drop_oldest(edit self, reason: DropReason) {
   @counts.add_drop(reason)
 }
 
+pub fn Flow.count_too_large(edit self) {
+  @counts.received += 1
+  @counts.add_drop(:undeliverable)
+}
+
+pub fn Flow.count_unsent(edit self) {
+  @counts.delivered -= 1
+  @counts.add_drop(:undeliverable)
+}
+
 // A flow with nothing waiting loses what it didn't use, so credit can't be saved up.
 pub fn Flow.start_round(edit self) {
   require @weight() is none

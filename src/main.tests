@@ -1,11 +1,12 @@
 // These tests run the real main on a simulated network and clock.
 import tasks
-import server/scenarios { checkpoint, send_sigterm, udp_connect_to, wait, write_bytes }
+import server/scenarios { checkpoint, run_command, send_sigterm, udp_connect_to, wait, write_bytes }
 
 with scenarios
 
+// At this speed, a packet of 1500 bytes takes a second.
 fn with_relay(scenario: fn()) {
-  scenarios.run(main, settings: ["--listen", "127.0.0.1:8090"], scenario)
+  scenarios.run(main, settings: ["--listen", "127.0.0.1:8090", "--kbit", "12"], scenario)
 }
 
 // Sends a datagram, unless it's empty, and returns the next one that arrives in time.
@@ -77,6 +78,43 @@ test "a pair lasts as long as both callers keep speaking" {
     wait(50s)
     expect ask("ann", "send two") == "" and hear("bo") == "data two"
     expect hear("ann", limit: 12s) == "ended" and hear("bo") == "ended"
+  })
+}
+
+// Sends full packets with these numbers, all at once.
+fn send_large(caller: Str, numbers: [Int]) {
+  for number in numbers { _ = write_bytes(caller, "send {number}".pad_end(1472), 0s) }
+}
+
+test "packets leave in order at the line's speed, and a light flow passes a heavy one" {
+  with_relay(() => {
+    pair("server", "reader", "download")
+    pair("ann", "bo", "call")
+    send_large("server", [1, 2, 3, 4, 5])
+    expect hear("reader").trim() == "data 1"
+    expect ask("ann", "send hello") == "" and hear("bo", limit: 1s) == "data hello"
+    expect hear("reader", limit: 2s).trim() == "data 2"
+    expect hear("reader", limit: 2s).trim() == "data 3"
+    since = checkpoint()
+    for number in 4..=5 { expect hear("reader", limit: 2s).trim() == "data {number}" }
+    expect checkpoint().at - since.at == 2000
+  })
+}
+
+test "the next pair with a name gets none of the last one's packets" {
+  with_relay(() => {
+    pair("ann", "bo", "call")
+    send_large("ann", [1, 2, 3])
+    expect leave("ann") == "ended"
+    pair("cy", "di", "call")
+    expect hear("di", limit: 5s) == ""
+  })
+}
+
+test "a speed or a memory that's out of range is refused" {
+  scenarios.run(main, autostart: false, () => {
+    options = each("--kbit 0", "--kbit 1000001", "--kbit 64 --memory 1499", "")
+    expect run_command("--listen 127.0.0.1:8090 {options}").exit_code == 2
   })
 }
 

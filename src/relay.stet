@@ -2,12 +2,26 @@
 // change the order of a flow's packets on their way in or out.
 import net
 import tasks
-import ./pairs { Pairs }
+import ./bottleneck { Bottleneck }
+import ./pairs { Pairs, Seat }
 import ./protocol { Answer }
 import ./tickets { Tickets }
 
 const max_udp_size = 65_536
 const tidy_period = 1s
+
+// The system may hold up a send, and every other caller is waiting meanwhile.
+const max_send_wait = 20ms
+
+pub shared port Queues = Bottleneck {
+  open,
+  close,
+  arrive,
+  depart,
+  count_unsent,
+  next_departure_at,
+  release_spare_memory,
+}
 
 type Relay { socket: read net.Socket, tickets: Tickets, pairs: Pairs<net.Peer> = Pairs() }
 
@@ -22,8 +36,13 @@ pub fn run(socket: net.Socket) {
       tidy_at = now + tidy_period
     }
 
+    relay.send_due(now)
+    wake_at = min(tidy_at, Queues.next_departure_at() else tidy_at)
+
+    // With a limit of zero, a receive wouldn't even take a datagram that has already arrived.
+    patience = max(wake_at - Clock.monotonic(), 1us)
     datagram.clear()
-    match tasks.limit_waits(tidy_at - now, () => Udp.receive(socket, edit datagram, max_udp_size)) {
+    match tasks.limit_waits(patience, () => Udp.receive(socket, edit datagram, max_udp_size)) {
       :ok(_, caller) => relay.handle(caller, datagram, Clock.monotonic())
       :refused | :timed_out => {}
       :canceled => if tasks.is_canceled() { return }
@@ -44,7 +63,7 @@ fn Relay.handle(edit self, caller: net.Peer, datagram: [u8], now: MonotonicTime)
 fn Relay.check_ticket(self, caller: net.Peer, given: [u8]) -> Bool {
   ticket = @tickets.ticket_for(caller) else return false
   if tickets.matches(ticket, given) { return true }
-  _ = Udp.reply(@socket, caller, protocol.ticket_offer(ticket))
+  _ = @send(caller, protocol.ticket_offer(ticket))
   false
 }
 
@@ -57,6 +76,7 @@ fn Relay.join(edit self, caller: net.Peer, name: Str, now: MonotonicTime) {
     })
   }
 
+  if joined is :opened { Queues.open(name) }
   seat = @pairs.partner_seat(caller) else return @answer(caller, :waiting)
   @answer(caller, :paired)
   if joined is :completed { @answer(@caller_in(seat), :paired) }
@@ -74,23 +94,35 @@ fn Relay.leave(edit self, caller: net.Peer) {
 
 fn Relay.tidy(edit self, now: MonotonicTime) {
   for name in @pairs.silent(now) { @end_pair(name) }
+  Queues.release_spare_memory()
 }
 
 fn Relay.end_pair(edit self, name: Str) {
+  Queues.close(name)
   for caller in @pairs.end(name) { @answer(caller, :ended) }
 }
 
 fn Relay.forward(edit self, caller: net.Peer, payload: [u8], now: MonotonicTime) {
   @pairs.mark_heard(caller, now)
   seat = @pairs.partner_seat(caller) else return @answer(caller, :alone)
-  _ = Udp.reply(@socket, @caller_in(seat), protocol.delivery(payload))
+  Queues.arrive(seat, protocol.delivery(payload), now)
 }
 
-fn Relay.caller_in(self, seat: pairs.Seat) -> net.Peer {
+fn Relay.send_due(self, now: MonotonicTime) {
+  while Queues.depart(now) is some(departure) {
+    recipient = @caller_in(Seat { name: departure.name, side: departure.packet.to })
+    if not @send(recipient, departure.packet.datagram) { Queues.count_unsent(departure.name) }
+  }
+}
+
+fn Relay.caller_in(self, seat: Seat) -> net.Peer {
   @pairs.caller_in(seat) else panic("a partner's seat is never empty")
 }
 
 // An answer may be lost like any datagram, and then the caller asks again.
-fn Relay.answer(self, caller: net.Peer, answer: Answer) {
-  _ = Udp.reply(@socket, caller, answer.name)
+fn Relay.answer(self, caller: net.Peer, answer: Answer) { _ = @send(caller, answer.name) }
+
+// Returns whether the system took the datagram.
+fn Relay.send(self, caller: net.Peer, datagram: [u8]) -> Bool {
+  tasks.limit_waits(max_send_wait, () => Udp.reply(@socket, caller, datagram)) is :sent
 }

@@ -21,6 +21,10 @@ pub fn Scheduler.open(edit self, name: Str) {
   if not @flows.has(name) { @flows[name] = Flow() }
 }
 
+fn open_flow(flows: Map<Text, Flow>, name: Str) -> edit Flow {
+  flows.get(name) else panic("a pair's flow is open for as long as the pair lasts")
+}
+
 // Drops whatever the flow has waiting, and returns its final counts.
 pub fn Scheduler.close(edit self, name: Str) -> Counts {
   var flow = @flows.swap_remove(name) else panic("only an open flow is closed")
@@ -31,11 +35,11 @@ pub fn Scheduler.close(edit self, name: Str) -> Counts {
 
 // Queues a packet. If memory overflows, whichever flow holds the most loses its oldest packets.
 pub fn Scheduler.add(edit self, name: Str, take packet: Packet) {
-  edit flow = @flows.get(name) else panic("only an open flow is sent packets")
+  edit flow = open_flow(edit @flows, name)
   @held += packet.cost()
   flow.push(packet)
   while @held > @memory {
-    edit fattest = @flows.get(fattest_name(@flows) else never) else never
+    edit fattest = open_flow(edit @flows, fattest_name(@flows) else never)
     held_before = fattest.held
     fattest.drop_oldest(:no_room)
     @held -= held_before - fattest.held
@@ -54,6 +58,12 @@ fn fattest_name(flows: Map<Text, Flow>) -> Text? {
   best
 }
 
+pub fn Scheduler.count_too_large(edit self, name: Str) {
+  open_flow(edit @flows, name).count_too_large()
+}
+
+pub fn Scheduler.count_unsent(edit self, name: Str) { open_flow(edit @flows, name).count_unsent() }
+
 // Call this now and then, or each flow would keep room for the longest queue that it ever had.
 pub fn Scheduler.release_spare_memory(edit self) {
   for _, edit flow in @flows { flow.release_spare_memory() }
@@ -68,7 +78,7 @@ pub fn Scheduler.next(edit self) -> Departure? {
     try lightest(@flows)
   }
 
-  edit flow = @flows.get(name) else never
+  edit flow = open_flow(edit @flows, name)
   packet = flow.send_oldest()
   @held -= packet.cost()
   Departure { name, packet }

@@ -1,0 +1,51 @@
+import ./fixtures { start }
+import ./packet { Cost, header_size }
+
+fn bottleneck_of(names: [Str], speed: Speed = 1000, memory: Memory = 1 << 20) -> Bottleneck {
+  var bottleneck = Bottleneck(speed, memory)
+  for name in names { bottleneck.open(name) }
+  bottleneck
+}
+
+fn Bottleneck.offer(edit self, name: Str, cost: Int, now: MonotonicTime, count: Int = 1) {
+  for _ in 0..count {
+    @arrive(Seat { name, side: :second }, List.filled(cost - header_size, u8(0)), now)
+  }
+}
+
+// Sends all that's due, and returns how many bytes that was.
+fn Bottleneck.flush(edit self, now: MonotonicTime) -> Int {
+  var bytes = 0
+  while @depart(now) is some(departure) { bytes += departure.packet.cost() }
+  bytes
+}
+
+fn Bottleneck.counts(self, name: Str) -> Counts { @scheduler.flows[name].counts }
+
+test "the line reaches its speed and no more, even if timers are late" {
+  (speed, cost): (Speed, Cost) = each((64, 1500), (1000, 100), (100_000, 1500))
+  var bottleneck = bottleneck_of(["a"], speed, memory: 1 << 24), bytes = 0
+  bytes_in_a_second = speed * 125
+  bottleneck.offer("a", cost, start, count: bytes_in_a_second / cost + 99)
+  for tick in 0..=500 { bytes += bottleneck.flush(start + tick * 2ms) }
+  expect bytes_in_a_second <= bytes <= bytes_in_a_second * 1002 / 1000 + cost
+}
+
+test "an idle line doesn't save up for a burst" {
+  var bottleneck = bottleneck_of(["a"])
+  bottleneck.offer("a", 1500, start)
+  expect bottleneck.flush(start) == 1500 and bottleneck.next_departure_at() is none
+  bottleneck.offer("a", 1500, start + 1h, count: 10)
+  expect bottleneck.flush(start + 1h) == 1500
+  expect bottleneck.next_departure_at() == start + 1h + 10ms
+}
+
+test "a packet that's too large, or that the system won't send, is counted as dropped" {
+  var bottleneck = bottleneck_of(["a"])
+  bottleneck.offer("a", 1501, start)
+  bottleneck.offer("a", 1500, start)
+  expect bottleneck.flush(start) == 1500
+  expect bottleneck.counts("a") == Counts { received: 2, delivered: 1, undeliverable: 1 }
+  bottleneck.count_unsent("a")
+  expect bottleneck.counts("a") == Counts { received: 2, undeliverable: 2 }
+}

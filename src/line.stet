@@ -1,0 +1,26 @@
+// The slow line: how long a packet takes to cross it, and when it's free for the next.
+import ./packet { Cost }
+
+// In thousands of bits a second.
+pub type Speed = Int where 1 <= it <= 1_000_000, "has to be from 1 to 1000000"
+
+// Timers wake a little late. The line makes up this much lost time, so that it still reaches its
+// speed. It saves up no more than that, however long it has been idle.
+pub const catch_up = 2ms
+
+pub type Line {
+  pub readonly speed: Speed,
+  pub readonly free_at: MonotonicTime = MonotonicTime.distant_past(),
+}
+
+pub fn Line.new(speed: Speed) -> Line { Line { speed } }
+
+// This rounds up, so that the relay is never faster than the line.
+pub fn crossing_time(speed: Speed, cost: Cost) -> Duration { (cost * 8000).ceil_div(speed) * 1us }
+
+pub fn Line.is_free(self, now: MonotonicTime) -> Bool { now >= @free_at }
+
+// Puts a packet on the line, behind any that's there.
+pub fn Line.carry(edit self, cost: Cost, now: MonotonicTime) {
+  @free_at = max(@free_at, now - catch_up) + crossing_time(@speed, cost)
+}
