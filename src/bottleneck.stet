@@ -1,4 +1,5 @@
 // The queues and the line together. Nothing here waits or reads a clock.
+import ./codel { RoundTrip, tuning_for }
 import ./counts { Counts }
 import ./line { Line, Speed }
 import ./packet { Datagram, Memory, Packet }
@@ -11,8 +12,8 @@ pub type Bottleneck {
   pub readonly ended: Counts = Counts {},  // for all the pairs that are over
 }
 
-pub fn Bottleneck.new(speed: Speed, memory: Memory) -> Bottleneck {
-  Bottleneck { line: Line(speed), scheduler: Scheduler(memory) }
+pub fn Bottleneck.new(speed: Speed, memory: Memory, round_trip: RoundTrip) -> Bottleneck {
+  Bottleneck { line: Line(speed), scheduler: Scheduler(memory, tuning_for(speed, round_trip)) }
 }
 
 pub fn Bottleneck.open(edit self, name: Str) { @scheduler.open(name) }
@@ -27,9 +28,16 @@ pub fn Bottleneck.arrive(edit self, to: Seat, take bytes: List<u8>, now: Monoton
 // Takes the packet that should be sent now, if there is one.
 pub fn Bottleneck.depart(edit self, now: MonotonicTime) -> Departure? {
   if not @line.is_free(now) { return none }
-  departure = try @scheduler.next()
-  @line.carry(departure.packet.cost(), now)
-  departure
+  loop {
+    match @scheduler.step(now) {
+      :sent(departure) => {
+        @line.carry(departure.packet.cost(), now)
+        return departure
+      }
+      :dropped => {}
+      :idle => return none
+    }
+  }
 }
 
 // Corrects the counts when the system won't send a packet that `depart` has just returned.

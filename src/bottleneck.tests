@@ -2,7 +2,7 @@ import ./fixtures { start }
 import ./packet { Cost, header_size }
 
 fn bottleneck_of(names: [Str], speed: Speed = 1000, memory: Memory = 1 << 20) -> Bottleneck {
-  var bottleneck = Bottleneck(speed, memory)
+  var bottleneck = Bottleneck(speed, memory, round_trip: 100ms)
   for name in names { bottleneck.open(name) }
   bottleneck
 }
@@ -48,4 +48,34 @@ test "a packet that's too large, or that the system won't send, is counted as dr
   expect bottleneck.counts("a") == Counts { received: 2, delivered: 1, undeliverable: 1 }
   bottleneck.count_unsent("a")
   expect bottleneck.counts("a") == Counts { received: 2, undeliverable: 2 }
+}
+
+test "a brief burst loses nothing, even if it takes minutes to drain" {
+  speed: Speed = each(64, 1000, 20_000)
+  var bottleneck = bottleneck_of(["a"], speed, memory: 1_500_000)
+  for ms in 0..100 {
+    bottleneck.offer("a", 1500, start + ms * 1ms, count: 10)
+    _ = bottleneck.flush(start + ms * 1ms)
+  }
+
+  while bottleneck.next_departure_at() is some(now) { _ = bottleneck.flush(now) }
+  expect bottleneck.counts("a") == Counts { received: 1000, delivered: 1000 }
+}
+
+test "a flow that stays too fast is dropped from, and a call beside it isn't held up" {
+  var bottleneck = bottleneck_of(["download", "call"]), drops = List<Int>()
+  for ms in 0..4000 {
+    now = start + ms * 1ms
+    if ms % 4 == 0 { bottleneck.offer("download", 1500, now) }
+    if ms % 20 == 0 { bottleneck.offer("call", 200, now) }
+    while bottleneck.depart(now) is some(departure) {
+      // At worst, it waits for the one large packet that's on the line.
+      if departure.name == "call" { expect now - departure.packet.arrived_at <= 12ms }
+    }
+
+    if ms % 1000 == 999 { drops.push(bottleneck.counts("download").dropped_early) }
+  }
+
+  expect 0 < drops[0] < drops[1] - drops[0] < drops[2] - drops[1] < drops[3] - drops[2]
+  expect bottleneck.counts("call") == Counts { received: 200, delivered: 200 }
 }

@@ -1,4 +1,5 @@
 // One pair's queue. Packets join it at the back, and only ever leave from the front.
+import ./codel { Codel, Tuning }
 import ./counts { Counts, DropReason }
 import ./packet { Packet, max_cost }
 
@@ -12,6 +13,7 @@ pub type Flow {
   pub readonly waiting: Deque<Packet> = Deque(),
   pub readonly held: Size = 0,  // the cost of all that's waiting
   pub readonly counts: Counts = Counts {},
+  pub readonly codel: Codel = Codel(),
 
   // A new flow has no credit until the next round, so leaving and joining again gains nothing.
   pub readonly credit: Credit = 0,
@@ -24,6 +26,7 @@ pub fn Flow.new() -> Flow { Flow {} }
 // The credit stays as it is, even if the queue was empty. Topping it up here, as the usual FQ-CoDel
 // does, would reward a pause.
 pub fn Flow.push(edit self, take packet: Packet) {
+  if @waiting.is_empty() { @codel.mark_clear(packet.arrived_at) }
   @counts.received += 1
   @held += packet.cost()
   @waiting.push_back(packet)
@@ -36,11 +39,17 @@ pub fn Flow.weight(self) -> Int? {
   if cost <= @credit { @sent_last_round + @sent_this_round + cost } else { none }
 }
 
-pub fn Flow.send_oldest(edit self) -> Packet {
+// Returns the oldest packet to be sent, or none if it's dropped early. A drop costs no credit.
+pub fn Flow.serve(edit self, tuning: Tuning, now: MonotonicTime) -> Packet? {
   require @weight() is not none
 
   packet = @waiting.pop_front() else never
   @held -= packet.cost()
+  if @codel.should_drop(packet, behind: @held, tuning, now) {
+    @counts.add_drop(:early)
+    return none
+  }
+
   @credit -= packet.cost()
   @sent_this_round += packet.cost()
   @counts.delivered += 1

@@ -111,9 +111,10 @@ test "the next pair with a name gets none of the last one's packets" {
   })
 }
 
-test "a speed or a memory that's out of range is refused" {
+test "an option that's out of range is refused" {
   scenarios.run(main, autostart: false, () => {
-    options = each("--kbit 0", "--kbit 1000001", "--kbit 64 --memory 1499", "")
+    options =
+      each("--kbit 0", "--kbit 1000001", "--kbit 64 --memory 1499", "--kbit 64 --round-trip 0s", "")
     expect run_command("--listen 127.0.0.1:8090 {options}").exit_code == 2
   })
 }

@@ -4,6 +4,7 @@
 // granted the same number of bytes, and the round ends when no flow has credit for its next packet.
 // Within a round the lightest flow goes first, so being light changes when a flow sends, but not
 // how much.
+import ./codel { Tuning }
 import ./counts { Counts }
 import ./flow { Flow }
 import ./packet { Memory, Packet }
@@ -11,11 +12,12 @@ import ./packet { Memory, Packet }
 // Each flow is kept under its pair's name.
 pub type Scheduler {
   pub readonly memory: Memory,
+  pub readonly tuning: Tuning,
   pub readonly flows: Map<Text, Flow> = Map(),
   pub readonly held: Size = 0,
 }
 
-pub fn Scheduler.new(memory: Memory) -> Scheduler { Scheduler { memory } }
+pub fn Scheduler.new(memory: Memory, tuning: Tuning) -> Scheduler { Scheduler { memory, tuning } }
 
 pub fn Scheduler.open(edit self, name: Str) {
   if not @flows.has(name) { @flows[name] = Flow() }
@@ -71,17 +73,20 @@ pub fn Scheduler.release_spare_memory(edit self) {
 
 pub data Departure { name: Text, packet: Packet }
 
-// Takes the packet that should go next, or returns none if nothing is waiting.
-pub fn Scheduler.next(edit self) -> Departure? {
+pub type Step = sent(Departure) | dropped | idle
+
+// Gives one packet its turn.
+pub fn Scheduler.step(edit self, now: MonotonicTime) -> Step {
   name = lightest(@flows) else {
     for _, edit flow in @flows { flow.start_round() }
-    try lightest(@flows)
+    lightest(@flows) else return :idle
   }
 
   edit flow = open_flow(edit @flows, name)
-  packet = flow.send_oldest()
-  @held -= packet.cost()
-  Departure { name, packet }
+  held_before = flow.held
+  served = flow.serve(@tuning, now)
+  @held -= held_before - flow.held
+  if served is some(packet) { :sent(Departure { name, packet }) } else { :dropped }
 }
 
 // Finds the lightest flow that has credit for its next packet.

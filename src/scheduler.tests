@@ -1,8 +1,9 @@
-import ./fixtures { packet_costing }
+import ./codel { tuning_for }
+import ./fixtures { packet_costing, start }
 import ./packet { Cost }
 
 fn scheduler_of(names: [Str], memory: Memory = 1 << 20) -> Scheduler {
-  var scheduler = Scheduler(memory)
+  var scheduler = Scheduler(memory, tuning_for(1000, 100ms))
   for name in names { scheduler.open(name) }
   scheduler
 }
@@ -14,7 +15,10 @@ fn Scheduler.add_many(edit self, name: Str, count: Int, cost: Cost) {
 // Sends some packets, and joins their flows' names.
 fn Scheduler.serve(edit self, count: Int) -> Text {
   var order = ""
-  for _ in 0..count { order.add(@next()?.name else "-") }
+  for _ in 0..count {
+    order.add(if @step(start) is :sent(departure) { departure.name } else { "-" })
+  }
+
   order
 }
 

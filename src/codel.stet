@@ -1,0 +1,73 @@
+// Decides when to drop early from a flow that keeps a standing queue. It's CoDel (RFC 8289), except
+// that the clock only starts once the flow's first burst has left. On a slow line a burst can take
+// many intervals to drain, though its sender stopped long ago.
+import ./line { Speed, crossing_time }
+import ./packet { Packet, max_cost }
+
+pub type Interval = Duration where 1ms <= it <= 1m
+
+pub data Tuning {
+  target: Duration,    // A packet that waits this long is late.
+  interval: Interval,  // How long a sender gets to react.
+}
+
+pub type RoundTrip = Duration where 1ms <= it <= 10s, "has to be from 1ms to 10s"
+
+// On a slow line, a packet can wait for one large one even when there's no queue to speak of.
+pub fn tuning_for(speed: Speed, round_trip: RoundTrip) -> Tuning {
+  full_packet = crossing_time(speed, max_cost)
+  Tuning { target: max(5ms, full_packet * 3 / 2), interval: round_trip + full_packet * 2 }
+}
+
+// A flow that backs up again within this many intervals of a drop isn't given a fresh start.
+const intervals_remembered = 16
+
+pub type Codel {
+  // The last time that the flow had no standing queue.
+  pub readonly clear_at: MonotonicTime = MonotonicTime.distant_past(),
+  pub readonly next_drop_at: MonotonicTime? = none,
+  pub readonly drops: Size = 0,
+  last_drop_at: MonotonicTime = MonotonicTime.distant_past(),
+}
+
+pub fn Codel.new() -> Codel { Codel {} }
+
+pub fn Codel.mark_clear(edit self, now: MonotonicTime) {
+  @clear_at = now
+  @next_drop_at = none
+}
+
+// Judges a packet whose turn has come. `behind` is the bytes that are waiting behind it.
+pub fn Codel.should_drop(
+  edit self,
+  packet: Packet,
+  behind: Int,
+  tuning: Tuning,
+  now: MonotonicTime,
+) -> Bool {
+  if now - packet.arrived_at < tuning.target or behind <= max_cost {
+    @mark_clear(now)
+    return false
+  }
+
+  if packet.arrived_at - @clear_at <= tuning.interval { return false }
+  due_at = @next_drop_at else {
+    is_relapse = now - @last_drop_at < tuning.interval * intervals_remembered
+    @drops = if is_relapse { @drops / 2 } else { 0 }
+    @next_drop_at = now + tuning.interval
+    return false
+  }
+
+  if now < due_at { return false }
+  @drops += 1
+  @last_drop_at = now
+  @next_drop_at = due_at + gap_after(@drops, tuning.interval)
+  true
+}
+
+// The time from one drop to the next, which is interval / √drops.
+pub fn gap_after(drops: Size, interval: Interval) -> Duration {
+  require drops > 0
+
+  (interval.micros() * interval.micros() / drops).isqrt() * 1us
+}

@@ -1,0 +1,51 @@
+import ./fixtures { packet_costing, start }
+
+const usual = Tuning { target: 5ms, interval: 100ms }
+
+// Judges a packet each millisecond, all with the same wait, and returns when it dropped.
+fn Codel.drop_times(
+  edit self,
+  from_ms: Int,
+  to_ms: Int,
+  wait: Duration,
+  behind: Int = 9000,
+) -> List<Int> {
+  var times = List<Int>()
+  for ms in from_ms..to_ms {
+    now = start + ms * 1ms
+    if @should_drop(packet_costing(100, now - wait), behind, usual, now) { times.push(ms) }
+  }
+
+  times
+}
+
+fn clear_codel() -> Codel { Codel { clear_at: start } }
+
+test "a standing queue is dropped from more and more often" {
+  var codel = clear_codel()
+
+  // The burst has left at 106 ms, and the first drop is an interval later.
+  expect codel.drop_times(0, 600, wait: 5ms) == [206, 306, 377, 435, 485, 530, 570]
+  expect codel.drop_times(600, 5000, wait: 5ms).count(ms => ms >= 4900) == 25
+}
+
+test "short waits, and a queue of one packet, are left alone" {
+  var codel = clear_codel()
+  expect codel.drop_times(0, 1000, wait: 4999us).is_empty()
+  expect codel.drop_times(1000, 9000, wait: 1s, behind: 1500).is_empty()
+}
+
+test "dropping stops when the flow clears, and resumes sooner only if it soon backs up again" {
+  (clear_until, second_gap) = each((700, 50), (9000, 100))
+  var codel = clear_codel()
+  expect codel.drop_times(0, 600, wait: 5ms).size == 7
+  expect codel.drop_times(600, clear_until, wait: 0s).is_empty()
+  times = codel.drop_times(clear_until, clear_until + 400, wait: 5ms)
+  expect times[0] == clear_until + 205 and times[1] - times[0] == second_gap
+}
+
+test "a slower line is given more time" {
+  expect tuning_for(100_000, 100ms) == Tuning { target: 5ms, interval: 100240us }
+  expect tuning_for(120, 100ms) == Tuning { target: 150ms, interval: 300ms }
+  expect tuning_for(1, 10s) == Tuning { target: 18s, interval: 34s }
+}
