@@ -1,28 +1,45 @@
 // The queues and the line together. Nothing here waits or reads a clock.
 import ./codel { RoundTrip, tuning_for }
 import ./counts { Counts }
+import ./delays { Delays }
 import ./line { Line, Speed }
 import ./packet { Datagram, Memory, Packet }
 import ./pairs { Seat }
+import ./plain_queue { PlainQueue }
 import ./scheduler { Departure, Scheduler }
 
 pub type Bottleneck {
   pub readonly line: Line,
   pub readonly scheduler: Scheduler,
   pub readonly ended: Counts = Counts {},  // for all the pairs that are over
+
+  plain_queue: PlainQueue,
+  pub readonly delays: Map<Text, Delays> = Map(),  // for each open flow that has had a packet
+  pub readonly all_delays: Delays = Delays {},     // since the relay started
 }
 
 pub fn Bottleneck.new(speed: Speed, memory: Memory, round_trip: RoundTrip) -> Bottleneck {
-  Bottleneck { line: Line(speed), scheduler: Scheduler(memory, tuning_for(speed, round_trip)) }
+  Bottleneck {
+    line: Line(speed),
+    scheduler: Scheduler(memory, tuning_for(speed, round_trip)),
+    plain_queue: PlainQueue(speed, memory),
+  }
 }
 
 pub fn Bottleneck.open(edit self, name: Str) { @scheduler.open(name) }
 
-pub fn Bottleneck.close(edit self, name: Str) { @ended = @ended.plus(@scheduler.close(name)) }
+pub fn Bottleneck.close(edit self, name: Str) {
+  @ended = @ended.plus(@scheduler.close(name))
+  @delays.swap_remove(name)
+}
 
 pub fn Bottleneck.arrive(edit self, to: Seat, take bytes: List<u8>, now: MonotonicTime) {
   datagram = Datagram.of(bytes) else return @scheduler.count_too_large(to.name)
-  @scheduler.add(to.name, Packet { datagram, to: to.side, arrived_at: now })
+  packet = Packet { datagram, to: to.side, arrived_at: now }
+  plain_wait = @plain_queue.arrive(packet.cost(), now)
+  @delays.get_or_insert(to.name, Delays {}).add_plain(plain_wait)
+  @all_delays.add_plain(plain_wait)
+  @scheduler.add(to.name, packet)
 }
 
 // Takes the packet that should be sent now, if there is one.
@@ -32,6 +49,9 @@ pub fn Bottleneck.depart(edit self, now: MonotonicTime) -> Departure? {
     match @scheduler.step(now) {
       :sent(departure) => {
         @line.carry(departure.packet.cost(), now)
+        wait = now - departure.packet.arrived_at
+        @delays.get_or_insert(departure.name, Delays {}).actual.add(wait)
+        @all_delays.actual.add(wait)
         return departure
       }
       :dropped => {}

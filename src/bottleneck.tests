@@ -79,3 +79,33 @@ test "a flow that stays too fast is dropped from, and a call beside it isn't hel
   expect 0 < drops[0] < drops[1] - drops[0] < drops[2] - drops[1] < drops[3] - drops[2]
   expect bottleneck.counts("call") == Counts { received: 200, delivered: 200 }
 }
+
+test "for a lone flow that loses nothing, the plain queue's delays are the relay's own" (
+  packets: List<(Cost, u8)>,
+) {
+  var bottleneck = bottleneck_of(["a"]), now = start
+  for (cost, pause) in packets.first_items(100) {
+    now += Int(pause) * 3us
+    while bottleneck.next_departure_at() is some(due) and due <= now { _ = bottleneck.flush(due) }
+    bottleneck.offer("a", cost, now)
+    _ = bottleneck.flush(now)
+  }
+
+  while bottleneck.next_departure_at() is some(due) { _ = bottleneck.flush(due) }
+  expect bottleneck.all_delays.actual == bottleneck.all_delays.plain
+}
+
+test "a call that a download would have delayed by seconds waits for one packet at most" {
+  var bottleneck = bottleneck_of(["download", "call"], memory: 500_000)
+  for ms in 0..10_000 {
+    now = start + ms * 1ms
+    if ms % 6 == 0 { bottleneck.offer("download", 1500, now) }
+    if ms % 20 == 0 { bottleneck.offer("call", 200, now) }
+    _ = bottleneck.flush(now)
+  }
+
+  call = bottleneck.delays["call"]
+  expect call.actual.count == 500 and call.actual.worst <= 12ms
+  expect 3.9s < call.plain.worst < 4.02s
+  expect call.plain.count + call.plain_dropped == 500
+}
