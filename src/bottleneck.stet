@@ -69,3 +69,22 @@ pub fn Bottleneck.next_departure_at(self) -> MonotonicTime? {
 }
 
 pub fn Bottleneck.release_spare_memory(edit self) { @scheduler.release_spare_memory() }
+
+pub data Row { name: Text, counts: Counts, waiting: Int, delays: Delays }
+
+// Returns a row for each open pair, and then their total with the pairs that have ended. The
+// brackets keep the last row from being mistaken for a pair.
+pub fn Bottleneck.report_rows(self) -> List<Row> {
+  var rows = List<Row>()
+  var total = Row { name: "(all)", counts: @ended, waiting: 0, delays: @all_delays }
+  for name, flow in @scheduler.flows {
+    delays = @delays.get(name) else Delays {}
+    rows.push(Row { name, counts: flow.counts, waiting: flow.waiting.size, delays })
+    total.counts = total.counts.plus(flow.counts)
+    total.waiting += flow.waiting.size
+  }
+
+  rows.sort_by(row => row.name[..])
+  rows.push(total)
+  rows
+}

@@ -1,9 +1,10 @@
 // Reads the options, and runs the relay until it's told to stop.
 import cli
-import io
 import net
-import serving
 import tasks
+import server/config
+import server/listener
+import ./attendant
 import ./bottleneck { Bottleneck }
 import ./codel { RoundTrip }
 import ./line { Speed }
@@ -11,25 +12,39 @@ import ./packet { Memory }
 import ./relay { Queues }
 
 // Relays packets between paired callers, no faster than a slow line can carry them.
+// Set ATTENDANT_TOKEN to the token that the attendant will give.
 data Options is cli.Cli {
   listen: net.Address,            // where callers send their datagrams
+  attendant: net.Address,         // where the attendant connects, over TCP, for a report
   kbit: Speed,                    // the line's speed, in thousands of bits a second
   memory: Memory = 1_000_000,     // how many bytes may be waiting in all
   round_trip: RoundTrip = 100ms,  // how long senders take to notice a lost packet
 }
 
 // The exit code is 2 for a bad option, and 1 for any other failure.
-fn main() -> u8 {
-  Options { listen, kbit, memory, round_trip } = cli.read<Options>("relay")
-  _serving = serving.begin()
-  socket = net.listen_udp(listen.host, listen.port)
-  Console.line("relaying on {listen}")
-  was_told_to_stop = tasks.cancel_when(
-    () => {
-      with Queues = Bottleneck(kbit, memory, round_trip) { relay.run(socket) }
-      tasks.is_canceled()
-    },
-    () => { _ = Signal.wait_for_term() },
-  )
-  if was_told_to_stop { 0 } else { io.report(1, "relay: the socket failed") }
+fn main() {
+  options = cli.read<Options>("relay")
+  tokens = config.token_from_env("ATTENDANT_TOKEN", "attendant")
+  socket = net.listen_udp(options.listen.host, options.listen.port)
+  with Queues = Bottleneck(options.kbit, options.memory, options.round_trip) {
+    has_listened = listener.serve(
+      options.attendant.host,
+      options.attendant.port,
+      attendant.options,
+      port => Console.line(
+        "relaying on {options.listen}, reporting on {options.attendant.line_with_port(port)}"
+      ),
+      connection => attendant.handle_connection(edit connection, tokens),
+      attendant.send_goodbye,
+      background: () => run_relay(socket),
+    )
+    if not has_listened { tasks.quit(1) }
+  }
+}
+
+fn run_relay(socket: net.Socket) {
+  relay.run(socket)
+  if tasks.is_canceled() { return }
+  Log.line("the callers' socket failed")
+  tasks.quit(1)
 }

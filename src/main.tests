@@ -4,9 +4,13 @@ import server/scenarios { checkpoint, run_command, send_sigterm, udp_connect_to,
 
 with scenarios
 
+const token = "0123456789abcdef"
+const addresses = "--listen 127.0.0.1:8090 --attendant 127.0.0.1:8090"
+
 // At this speed, a packet of 1500 bytes takes a second.
 fn with_relay(scenario: fn()) {
-  scenarios.run(main, settings: ["--listen", "127.0.0.1:8090", "--kbit", "12"], scenario)
+  settings = "ATTENDANT_TOKEN={token} {addresses} --kbit 12"
+  scenarios.run(main, settings: settings.words().list(), scenario)
 }
 
 // Sends a datagram, unless it's empty, and returns the next one that arrives in time.
@@ -115,7 +119,36 @@ test "an option that's out of range is refused" {
   scenarios.run(main, autostart: false, () => {
     options =
       each("--kbit 0", "--kbit 1000001", "--kbit 64 --memory 1499", "--kbit 64 --round-trip 0s", "")
-    expect run_command("--listen 127.0.0.1:8090 {options}").exit_code == 2
+    expect run_command("ATTENDANT_TOKEN={token} {addresses} {options}").exit_code == 2
+  })
+}
+
+test "the attendant sees each pair's counts and delays, but only with the token" {
+  with_relay(() => {
+    pair("server", "reader", "download")
+    pair("ann", "bo", "call")
+    send_large("server", [1, 2, 3, 4, 5])
+    expect ask("ann", "send hello") == "" and hear("bo", limit: 1s) == "data hello"
+    expect ask("ann", "send ".pad_end(1473)) == ""
+
+    rows =
+      ask("attendant", "report {token}\n").lines().map(line => line.words().list().map(w => copy w))
+    expect rows[1..].map(row => row[..7].join(" "))
+      == ["call 2 1 0 0 0 1", "download 5 2 3 0 0 0", "(all) 7 3 3 0 0 1"]
+
+    // In a plain queue, the call would have waited for four more large packets.
+    expect rows[1][8].to_float() is some(actual)
+      and rows[1][10].to_float() is some(plain)
+      and plain - actual == 4000
+
+    expect ask("stranger", "report guess\n") == "error: wrong token\n"
+    expect ask("browser", "report\n") == "error: send report TOKEN\n"
+  })
+}
+
+test "the relay doesn't start without a token for the attendant" {
+  scenarios.run(main, autostart: false, () => {
+    expect run_command("{addresses} --kbit 64").exit_code == 2
   })
 }
 

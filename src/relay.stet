@@ -21,6 +21,7 @@ pub shared port Queues = Bottleneck {
   count_unsent,
   next_departure_at,
   release_spare_memory,
+  report_rows,
 }
 
 type Relay { socket: read net.Socket, tickets: Tickets, pairs: Pairs<net.Peer> = Pairs() }

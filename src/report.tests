@@ -1,0 +1,50 @@
+import ./bottleneck { Bottleneck }
+import ./counts { Counts }
+import ./delays { Delays }
+import ./fixtures { start }
+import ./pairs { Seat }
+
+fn words_of(table_text: Str) -> List<Text> {
+  table_text.lines().map(line => line.words().list().join(" "))
+}
+
+test "each figure is under its own heading" {
+  counts = Counts {
+    received: 15,
+    delivered: 5,
+    dropped_early: 3,
+    dropped_for_room: 2,
+    undeliverable: 1,
+  }
+
+  actual = Waits { count: 5, total_seconds: 0.03, worst: 7ms }
+  plain = Waits { count: 4, total_seconds: 32, worst: 9s }
+  row = Row {
+    name: "call",
+    counts,
+    waiting: 4,
+    delays: Delays { actual, plain, plain_dropped: 10 },
+  }
+
+  expect words_of(format([row])) == [
+    "pair received delivered waiting early no-room failed mean-ms worst-ms plain-mean-ms "
+      + "plain-worst-ms plain-dropped",
+    "call 15 5 4 3 2 1 6.0 7.0 8000.0 9000.0 10",
+  ]
+}
+
+test "the total still counts the pairs that have ended" {
+  var bottleneck = Bottleneck(8, memory: 9000, round_trip: 100ms)
+  for name in ["gone", "b", "a"] { bottleneck.open(name) }
+  for name in ["gone", "gone", "b"] {
+    bottleneck.arrive(Seat { name, side: :first }, List.filled(74, u8(0)), start)
+    _ = bottleneck.depart(start)
+  }
+
+  bottleneck.close("gone")
+  expect words_of(format(bottleneck.report_rows()))[1..] == [
+    "a 0 0 0 0 0 0 - - - - 0",
+    "b 1 0 1 0 0 0 - - 202.0 202.0 0",
+    "(all) 3 1 1 0 0 1 0.0 0.0 100.7 202.0 0",
+  ]
+}
