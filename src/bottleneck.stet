@@ -2,7 +2,7 @@
 import ./codel { RoundTrip, tuning_for }
 import ./counts { Counts }
 import ./delays { Delays }
-import ./line { Line, Speed }
+import ./line { Line, Speed, crossing_time }
 import ./packet { Datagram, Memory, Packet }
 import ./pairs { Seat }
 import ./plain_queue { PlainQueue }
@@ -44,6 +44,15 @@ pub fn Bottleneck.arrive(edit self, to: Seat, take bytes: List<u8>, now: Monoton
 
 // Takes the packet that should be sent now, if there is one.
 pub fn Bottleneck.depart(edit self, now: MonotonicTime) -> Departure? {
+  // The line is never left idle while a packet waits, and is never given two packets at once.
+  claim (result is not none) == (now >= old @line.free_at and old @scheduler.held > 0)
+  claim @line.speed == old @line.speed
+  claim @line.free_at == match result {
+    some(departure) =>
+      max(old @line.free_at, now - 2ms) + crossing_time(@line.speed, departure.packet.cost())
+    none => old @line.free_at
+  }
+
   if not @line.is_free(now) { return none }
   loop {
     match @scheduler.step(now) {

@@ -20,12 +20,30 @@ pub type Flow {
   pub readonly sent_this_round: Credit = 0,
   pub readonly sent_last_round: Credit = 0,
 }
+  // Every packet is counted as delivered, dropped or waiting.
+  claim @counts.received
+    == @counts.delivered
+      + @counts.dropped_early
+      + @counts.dropped_for_room
+      + @counts.undeliverable
+      + @waiting.size
+
+  claim @held == @queue().sum(packet => packet.cost())
+
+pub spec fn Flow.queue(self) -> [Packet] { @waiting.into_list() }
+
+// Whether the queue is `earlier`, less some packets at the front.
+pub spec fn Flow.is_rest_of(self, earlier: [Packet]) -> Bool {
+  @queue().size <= earlier.size and @queue() == earlier[earlier.size - @queue().size..]
+}
 
 pub fn Flow.new() -> Flow { Flow {} }
 
 // The credit stays as it is, even if the queue was empty. Topping it up here, as the usual FQ-CoDel
 // does, would reward a pause.
 pub fn Flow.push(edit self, take packet: Packet) {
+  claim @queue() == (old self).queue() + [packet]
+
   if @waiting.is_empty() { @codel.mark_clear(packet.arrived_at) }
   @counts.received += 1
   @held += packet.cost()
@@ -42,6 +60,8 @@ pub fn Flow.weight(self) -> Int? {
 // Returns the oldest packet to be sent, or none if it's dropped early. A drop costs no credit.
 pub fn Flow.serve(edit self, tuning: Tuning, now: MonotonicTime) -> Packet? {
   require @weight() is not none
+  claim @queue() == (old self).queue()[1..]
+  claim if result is some(packet) { packet == (old self).queue()[0] }
 
   packet = @waiting.pop_front() else never
   @held -= packet.cost()
@@ -58,6 +78,7 @@ pub fn Flow.serve(edit self, tuning: Tuning, now: MonotonicTime) -> Packet? {
 
 pub fn Flow.drop_oldest(edit self, reason: DropReason) {
   require not @waiting.is_empty()
+  claim @queue() == (old self).queue()[1..]
 
   packet = @waiting.pop_front() else never
   @held -= packet.cost()

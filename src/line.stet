@@ -16,7 +16,11 @@ pub type Line {
 pub fn Line.new(speed: Speed) -> Line { Line { speed } }
 
 // This rounds up, so that the relay is never faster than the line.
-pub fn crossing_time(speed: Speed, cost: Cost) -> Duration { (cost * 8000).ceil_div(speed) * 1us }
+pub fn crossing_time(speed: Speed, cost: Cost) -> Duration {
+  claim (result.micros() - 1) * speed < cost * 8 * 1000 <= result.micros() * speed
+
+  (cost * 8000).ceil_div(speed) * 1us
+}
 
 pub fn Line.is_free(self, now: MonotonicTime) -> Bool { now >= @free_at }
 

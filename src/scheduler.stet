@@ -16,6 +16,8 @@ pub type Scheduler {
   pub readonly flows: Map<Text, Flow> = Map(),
   pub readonly held: Size = 0,
 }
+  claim @held == @flows.values().sum(flow => flow.held)
+  claim @held <= @memory
 
 pub fn Scheduler.new(memory: Memory, tuning: Tuning) -> Scheduler { Scheduler { memory, tuning } }
 
@@ -37,6 +39,12 @@ pub fn Scheduler.close(edit self, name: Str) -> Counts {
 
 // Queues a packet. If memory overflows, whichever flow holds the most loses its oldest packets.
 pub fn Scheduler.add(edit self, name: Str, take packet: Packet) {
+  // The packet joins the back of its own flow's queue, and nothing is reordered.
+  claim every other, flow in old @flows {
+    @flows.has(other)
+      and @flows[other].is_rest_of(flow.queue() + if other == name { [packet] } else { [] })
+  }
+
   edit flow = open_flow(edit @flows, name)
   @held += packet.cost()
   flow.push(packet)
@@ -77,9 +85,24 @@ pub type Step = sent(Departure) | dropped | idle
 
 // Gives one packet its turn.
 pub fn Scheduler.step(edit self, now: MonotonicTime) -> Step {
+  claim (result is :idle) == (old @held == 0)
+  claim if result is :dropped { 0 < @held < old @held }
+
+  // What's sent is the oldest packet of its flow, and nothing is reordered.
+  claim if result is :sent(departure) {
+    (old @flows)[departure.name].queue() == [departure.packet] + @flows[departure.name].queue()
+  }
+
+  claim every name, flow in old @flows {
+    @flows.has(name) and @flows[name].is_rest_of(flow.queue())
+  }
+
   name = lightest(@flows) else {
     for _, edit flow in @flows { flow.start_round() }
-    lightest(@flows) else return :idle
+    lightest(@flows) else {
+      prove every _, flow in @flows { flow.held == 0 }
+      return :idle
+    }
   }
 
   edit flow = open_flow(edit @flows, name)
@@ -91,6 +114,9 @@ pub fn Scheduler.step(edit self, now: MonotonicTime) -> Step {
 
 // Finds the lightest flow that has credit for its next packet.
 fn lightest(flows: Map<Text, Flow>) -> Text? {
+  claim (result is none) == every _, flow in flows { flow.weight() is none }
+  claim if result is some(name) { flows.has(name) and flows[name].weight() is not none }
+
   var best: Str? = none, best_weight = 0
   for name, flow in flows {
     weight = flow.weight() else continue
