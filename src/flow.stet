@@ -54,14 +54,17 @@ pub fn Flow.push(edit self, take packet: Packet) {
 // has gone. It's none if there's no next packet, or not enough credit for it.
 pub fn Flow.weight(self) -> Int? {
   cost = (try @waiting.first()).cost()
-  if cost <= @credit { @sent_last_round + @sent_this_round + cost } else { none }
+  if cost <= @credit { @sent_lately() + cost } else { none }
 }
+
+pub fn Flow.sent_lately(self) -> Int { @sent_last_round + @sent_this_round }
 
 // Returns the oldest packet to be sent, or none if it's dropped early. A drop costs no credit.
 pub fn Flow.serve(edit self, tuning: Tuning, now: MonotonicTime) -> Packet? {
   require @weight() is not none
   claim @queue() == (old self).queue()[1..]
   claim if result is some(packet) { packet == (old self).queue()[0] }
+  claim @sent_lately() == (old self).sent_lately() + (result?.cost() else 0)
 
   packet = @waiting.pop_front() else never
   @held -= packet.cost()
@@ -98,6 +101,7 @@ pub fn Flow.count_unsent(edit self) {
 // A flow with nothing waiting loses what it didn't use, so credit can't be saved up.
 pub fn Flow.start_round(edit self) {
   require @weight() is none
+  claim @sent_lately() == old @sent_this_round
 
   @credit = turn_size + if @waiting.is_empty() { 0 } else { @credit }
   @sent_last_round = @sent_this_round

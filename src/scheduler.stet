@@ -45,11 +45,38 @@ pub fn Scheduler.add(edit self, name: Str, take packet: Packet) {
       and @flows[other].is_rest_of(flow.queue() + if other == name { [packet] } else { [] })
   }
 
+  // Arriving earns no credit, even after a pause.
+  claim every other, flow in old @flows { @flows[other].credit == flow.credit }
+
+  // A flow loses nothing unless memory overflows, and it holds more than an equal share of it.
+  claim every other, flow in old @flows {
+    wanted = flow.held + if other == name { packet.cost() } else { 0 }
+    if old @held + packet.cost() <= @memory or wanted * (old @flows).size <= @memory {
+      @flows[other].held == wanted
+    }
+  }
+
   edit flow = open_flow(edit @flows, name)
   @held += packet.cost()
   flow.push(packet)
+  spec offered = @flows
+  spec offered_bytes = @held
   while @held > @memory {
-    edit fattest = open_flow(edit @flows, fattest_name(@flows) else never)
+    invariant @flows.size == offered.size and @held <= offered_bytes
+    invariant every other, was in offered {
+      @flows.has(other)
+        and @flows[other].held <= was.held
+        and if offered_bytes <= @memory or was.held * offered.size <= @memory {
+          @flows[other].held == was.held
+        }
+    }
+
+    victim = fattest_name(@flows) else never
+    prove @flows[victim].held * offered.size > @memory by {
+      sum_bounds(@flows.values(), each => each.held, 0, @flows[victim].held)
+    }
+
+    edit fattest = open_flow(edit @flows, victim)
     held_before = fattest.held
     fattest.drop_oldest(:no_room)
     @held -= held_before - fattest.held
@@ -57,8 +84,17 @@ pub fn Scheduler.add(edit self, name: Str, take packet: Packet) {
 }
 
 fn fattest_name(flows: Map<Text, Flow>) -> Text? {
+  claim (result is none) == every _, flow in flows { flow.held == 0 }
+  claim if result is some(name) {
+    flows.has(name) and every _, flow in flows { flow.held <= flows[name].held }
+  }
+
   var best: Str? = none, most_held = 0
   for name, flow in flows {
+    invariant most_held == if best is some(so_far) { flows.get(so_far)?.held } else { 0 }
+    invariant (best is none) == (most_held == 0)
+    invariant every seen, other in flows { _rest.has(seen) or other.held <= most_held }
+
     if flow.held > most_held {
       best = name
       most_held = flow.held
@@ -83,6 +119,10 @@ pub data Departure { name: Text, packet: Packet }
 
 pub type Step = sent(Departure) | dropped | idle
 
+pub spec fn Step.bytes_from(self, name: Str) -> Int {
+  if self is :sent(departure) and departure.name == name { departure.packet.cost() } else { 0 }
+}
+
 // Gives one packet its turn.
 pub fn Scheduler.step(edit self, now: MonotonicTime) -> Step {
   claim (result is :idle) == (old @held == 0)
@@ -95,6 +135,27 @@ pub fn Scheduler.step(edit self, now: MonotonicTime) -> Step {
 
   claim every name, flow in old @flows {
     @flows.has(name) and @flows[name].is_rest_of(flow.queue())
+  }
+
+  // No flow that has credit for its next packet is passed over for a heavier one.
+  claim if result is :sent(departure) {
+    every name, flow in @flows {
+      if name != departure.name
+          and flow.queue().first() is some(next)
+          and next.cost() <= flow.credit {
+        @flows[departure.name].sent_lately() <= flow.sent_lately() + next.cost()
+      }
+    }
+  }
+
+  // Counting what's spent, no flow gains more credit than any flow that has a packet waiting.
+  claim every name, flow in old @flows {
+    every other, other_flow in old @flows {
+      if other_flow.held > 0 {
+        @flows[name].credit + result.bytes_from(name) - flow.credit
+          <= @flows[other].credit + result.bytes_from(other) - other_flow.credit
+      }
+    }
   }
 
   name = lightest(@flows) else {
@@ -112,13 +173,30 @@ pub fn Scheduler.step(edit self, now: MonotonicTime) -> Step {
   if served is some(packet) { :sent(Departure { name, packet }) } else { :dropped }
 }
 
+spec fn is_lightest(flows: Map<Text, Flow>, name: Str) -> Bool {
+  flows.has(name) and flows[name].weight() is some(least) and every _, flow in flows {
+    if flow.weight() is some(weight) { least <= weight }
+  }
+}
+
 // Finds the lightest flow that has credit for its next packet.
 fn lightest(flows: Map<Text, Flow>) -> Text? {
   claim (result is none) == every _, flow in flows { flow.weight() is none }
   claim if result is some(name) { flows.has(name) and flows[name].weight() is not none }
+  claim if result is some(name) { is_lightest(flows, name) }
 
   var best: Str? = none, best_weight = 0
   for name, flow in flows {
+    invariant if best is some(so_far) {
+      flows.has(so_far) and flows[so_far].weight() == best_weight
+    }
+
+    invariant every seen, other in flows {
+      if not _rest.has(seen) and other.weight() is some(weight) {
+        best is not none and best_weight <= weight
+      }
+    }
+
     weight = flow.weight() else continue
     if best is none or weight < best_weight {
       best = name
