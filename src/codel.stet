@@ -45,6 +45,20 @@ pub fn Codel.should_drop(
   tuning: Tuning,
   now: MonotonicTime,
 ) -> Bool {
+  claim result
+    == (now - packet.arrived_at >= tuning.target
+      and behind > 1500
+      and packet.arrived_at - old @clear_at > tuning.interval
+      and (old @next_drop_at) is some(due_at)
+      and now >= due_at)
+
+  // Each drop brings the next one closer.
+  claim if result {
+    @drops == old @drops + 1
+      and (old @next_drop_at) is some(due_at)
+      and @next_drop_at == due_at + gap_after(@drops, tuning.interval)
+  }
+
   if now - packet.arrived_at < tuning.target or behind <= max_cost {
     @mark_clear(now)
     return false
@@ -68,6 +82,13 @@ pub fn Codel.should_drop(
 // The time from one drop to the next, which is interval / √drops.
 pub fn gap_after(drops: Size, interval: Interval) -> Duration {
   require drops > 0
+  claim result.micros() * result.micros() * drops <= interval.micros() * interval.micros()
 
   (interval.micros() * interval.micros() / drops).isqrt() * 1us
+}
+
+pub proof fn gaps_never_grow(drops: Size, more_drops: Size, interval: Interval) {
+  require 0 < drops <= more_drops
+
+  claim gap_after(more_drops, interval) <= gap_after(drops, interval) <= interval
 }

@@ -43,6 +43,7 @@ pub fn Flow.new() -> Flow { Flow {} }
 // does, would reward a pause.
 pub fn Flow.push(edit self, take packet: Packet) {
   claim @queue() == (old self).queue() + [packet]
+  claim if old @held == 0 { @codel.clear_at == packet.arrived_at }
 
   if @waiting.is_empty() { @codel.mark_clear(packet.arrived_at) }
   @counts.received += 1
@@ -65,6 +66,13 @@ pub fn Flow.serve(edit self, tuning: Tuning, now: MonotonicTime) -> Packet? {
   claim @queue() == (old self).queue()[1..]
   claim if result is some(packet) { packet == (old self).queue()[0] }
   claim @sent_lately() == (old self).sent_lately() + (result?.cost() else 0)
+
+  // A packet that came within an interval of the flow being clear is never dropped early.
+  claim if (old self).queue()[0].arrived_at - old @codel.clear_at <= tuning.interval {
+    result is not none
+  }
+
+  claim @codel.clear_at == old @codel.clear_at or @codel.clear_at == now
 
   packet = @waiting.pop_front() else never
   @held -= packet.cost()

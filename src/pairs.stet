@@ -25,6 +25,9 @@ pub type Pairs<Caller: Key + Copy + Owned> {
   members: Map<Caller, Member> = Map(),
   opened_by: Map<Text, HostKey> = Map(),
 }
+  // A caller has one seat at most, and a seat has one caller.
+  claim every seat, caller in @callers { @members.get(caller)?.seat == seat }
+  claim every caller, member in @members { @callers.get(member.seat) == caller }
 
 pub fn Pairs.new<Caller: Key + Copy + Owned>() -> Pairs<Caller> { Pairs<Caller> {} }
 
@@ -33,6 +36,11 @@ pub type Refusal = taken | busy | full
 
 pub fn Pairs.join(edit self, caller: Caller, host: HostKey, name: Str, now: MonotonicTime) -> Joined
     fails Refusal {
+  claim if succeeds { @seat_of(caller)?.name == name }
+
+  // Nobody loses a seat to a newcomer.
+  claim every seat, seated in old @callers { @callers.get(seat) == seated }
+
   if edit @members.get(caller) is some(member) {
     if member.seat.name != name { fail :busy }
     member.heard_at = now
@@ -89,6 +97,13 @@ pub fn Pairs.seat_of(self, caller: Caller) -> Seat? { @members.get(caller)?.seat
 
 // Returns the seat that this caller's packets go to, or none if it has no partner.
 pub fn Pairs.partner_seat(self, caller: Caller) -> Seat? {
+  // The packets go to someone else, who joined under the same name.
+  claim if result is some(seat) {
+    @caller_in(seat) is some(partner)
+      and partner != caller
+      and @seat_of(partner)?.name == @seat_of(caller)?.name
+  }
+
   own = try @seat_of(caller)
   seat = Seat { name: own.name, side: own.side.other() }
   if @callers.has(seat) { seat } else { none }
