@@ -82,7 +82,9 @@ pub fn Codel.should_drop(
 // The time from one drop to the next, which is interval / √drops.
 pub fn gap_after(drops: Size, interval: Interval) -> Duration {
   require drops > 0
-  claim result.micros() * result.micros() * drops <= interval.micros() * interval.micros()
+  spec squared = interval.micros() * interval.micros()
+  claim result.micros() * result.micros() * drops <= squared
+  claim (result.micros() + 1) * (result.micros() + 1) * drops > squared
 
   (interval.micros() * interval.micros() / drops).isqrt() * 1us
 }

@@ -21,14 +21,14 @@ pub fn Counts.add_drop(edit self, reason: DropReason) {
   }
 }
 
-pub fn Counts.dropped(self) -> Int { @dropped_early + @dropped_for_room + @undeliverable }
-
 pub fn Counts.plus(self, other: Counts) -> Counts {
   Counts {
-    received: @received + other.received,
-    delivered: @delivered + other.delivered,
-    dropped_early: @dropped_early + other.dropped_early,
-    dropped_for_room: @dropped_for_room + other.dropped_for_room,
-    undeliverable: @undeliverable + other.undeliverable,
+    received: sum(@received, other.received),
+    delivered: sum(@delivered, other.delivered),
+    dropped_early: sum(@dropped_early, other.dropped_early),
+    dropped_for_room: sum(@dropped_for_room, other.dropped_for_room),
+    undeliverable: sum(@undeliverable, other.undeliverable),
   }
 }
+
+fn sum(a: Int, b: Int) -> Int { a.checked_add(b) else panic("no relay sees 2^63 packets") }

@@ -1,7 +1,7 @@
 // One pair's queue. Packets join it at the back, and only ever leave from the front.
 import ./codel { Codel, Tuning }
 import ./counts { Counts, DropReason }
-import ./packet { Packet, max_cost }
+import ./packet { Packet, max_cost, max_memory }
 
 // The bytes that each flow is granted in a round. It's enough for any one packet.
 pub const turn_size = max_cost
@@ -29,6 +29,7 @@ pub type Flow {
       + @waiting.size
 
   claim @held == @queue().sum(packet => packet.cost())
+  claim @sent_this_round + @credit < turn_size + max_cost
 
 pub spec fn Flow.queue(self) -> [Packet] { @waiting.into_list() }
 
@@ -42,6 +43,7 @@ pub fn Flow.new() -> Flow { Flow {} }
 // The credit stays as it is, even if the queue was empty. Topping it up here, as the usual FQ-CoDel
 // does, would reward a pause.
 pub fn Flow.push(edit self, take packet: Packet) {
+  proved require @held <= max_memory
   claim @queue() == (old self).queue() + [packet]
   claim if old @held == 0 { @codel.clear_at == packet.arrived_at }
 
@@ -65,6 +67,7 @@ pub fn Flow.serve(edit self, tuning: Tuning, now: MonotonicTime) -> Packet? {
   require @weight() is not none
   claim @queue() == (old self).queue()[1..]
   claim if result is some(packet) { packet == (old self).queue()[0] }
+  claim @credit == old @credit - (result?.cost() else 0)
   claim @sent_lately() == (old self).sent_lately() + (result?.cost() else 0)
 
   // A packet that came within an interval of the flow being clear is never dropped early.
@@ -109,6 +112,7 @@ pub fn Flow.count_unsent(edit self) {
 // A flow with nothing waiting loses what it didn't use, so credit can't be saved up.
 pub fn Flow.start_round(edit self) {
   require @weight() is none
+  claim @credit == turn_size + if @held == 0 { 0 } else { old @credit }
   claim @sent_lately() == old @sent_this_round
 
   @credit = turn_size + if @waiting.is_empty() { 0 } else { @credit }

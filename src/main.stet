@@ -1,4 +1,6 @@
 // Reads the options, and runs the relay until it's told to stop.
+must only panic explicitly
+
 import cli
 import net
 import tasks

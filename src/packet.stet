@@ -8,11 +8,17 @@ pub const max_datagram_size = max_cost - header_size
 // The bytes that a packet takes on the line, and in the queues' memory.
 pub type Cost = Int where header_size <= it <= max_cost
 
+pub const max_memory = 1 << 30
+
 // How many bytes may be waiting, in all flows together.
-pub type Memory = Int where max_cost <= it <= 1 << 30, "has to be from 1500 to 1073741824"
+pub type Memory = Int where max_cost <= it <= max_memory, "has to be from 1500 to 1073741824"
 
 pub type Datagram = List<u8> where it.size <= max_datagram_size
 
 pub data Packet { datagram: Datagram, to: Side, arrived_at: MonotonicTime }
 
-pub fn Packet.cost(self) -> Cost { @datagram.size + header_size }
+pub fn Packet.cost(self) -> Cost {
+  claim result == @datagram.size + 20 + 8
+
+  @datagram.size + header_size
+}

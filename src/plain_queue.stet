@@ -6,6 +6,7 @@ import ./packet { Cost, Memory }
 data Place { cost: Cost, leaves_at: MonotonicTime }
 
 pub type PlainQueue { memory: Memory, line: Line, waiting: Deque<Place> = Deque(), held: Size = 0 }
+  claim @held == @waiting.into_list().sum(place => place.cost)
 
 pub fn PlainQueue.new(speed: Speed, memory: Memory) -> PlainQueue {
   PlainQueue { memory, line: Line(speed) }

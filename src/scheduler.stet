@@ -166,6 +166,13 @@ pub fn Scheduler.step(edit self, now: MonotonicTime) -> Step {
     }
   }
 
+  // What each waiting flow has been granted in this step, which is a turn or nothing.
+  spec granted = @flows[name].credit - (old @flows)[name].credit
+  prove every other, was in old @flows {
+    gained = @flows[other].credit - was.credit
+    gained <= granted and if was.held > 0 { gained == granted }
+  }
+
   edit flow = open_flow(edit @flows, name)
   held_before = flow.held
   served = flow.serve(@tuning, now)

@@ -95,7 +95,7 @@ test "a closed flow's waiting packets are counted as dropped" {
 test "memory can be filled to the last byte" {
   var scheduler = scheduler_of(["a"], memory: 3000)
   scheduler.add_many("a", 3, cost: 1000)
-  expect scheduler.held == 3000 and scheduler.flows["a"].counts.dropped() == 0
+  expect scheduler.held == 3000 and scheduler.flows["a"].counts == Counts { received: 3 }
   scheduler.add_many("a", 1, cost: 28)
   expect scheduler.held == 2028 and scheduler.flows["a"].counts.dropped_for_room == 1
 }
