@@ -109,3 +109,40 @@ test "a call that a download would have delayed by seconds waits for one packet 
   expect 3.9s < call.plain.worst < 4.02s
   expect call.plain.count + call.plain_dropped == 500
 }
+
+// The sender is like TCP. It doubles its window in each round trip until a packet is lost, and from
+// then on halves it at a loss and adds one packet in a round trip.
+test "a download that reacts to losses keeps the line busy and its queue short" {
+  speed: Speed = each(512, 2000, 10_000)
+  var bottleneck = bottleneck_of(["a"], speed), acks = Deque<(MonotonicTime, Int)>()
+  var window = 2.0, sent = 0, acked = 0, recover_at = 0, bytes = 0
+  for ms in 0..60_000 {
+    now = start + ms * 1ms
+    while acks.first() is some((due, number)) and due <= now {
+      if number > acked and acked >= recover_at {
+        window = max(window / 2, 2.0)
+        recover_at = sent
+      }
+
+      window += if recover_at == 0 { 1.0 } else { 1 / window }
+      acked = number + 1
+      acks.pop_front()
+    }
+
+    while F64(sent - acked) < window.floor() {
+      bottleneck.arrive(Seat { name: "a", side: :first }, "{sent}".pad_end(1472).into_bytes(), now)
+      sent += 1
+    }
+
+    while bottleneck.depart(now) is some(departure) {
+      acks.push_back(
+        (now + 80ms, departure.packet.datagram.trim().to_int() else panic("no number"))
+      )
+      bytes += departure.packet.cost()
+      if ms >= 20_000 { expect now - departure.packet.arrived_at < 150ms }
+    }
+  }
+
+  expect bytes > speed * 125 * 60 * 80 / 100
+  expect bottleneck.counts("a").dropped_for_room == 0
+}
