@@ -12,6 +12,7 @@ pub type Credit = Int where 0 <= it < turn_size + max_cost
 pub type Flow {
   pub readonly waiting: Deque<Packet> = Deque(),
   pub readonly held: Size = 0,  // the cost of all that's waiting
+  longest: Size = 0,            // the most packets that have waited since memory was last released
   pub readonly counts: Counts = Counts {},
   pub readonly codel: Codel = Codel(),
 
@@ -51,6 +52,7 @@ pub fn Flow.push(edit self, take packet: Packet) {
   @counts.received += 1
   @held += packet.cost()
   @waiting.push_back(packet)
+  @longest = max(@longest, @waiting.size)
 }
 
 // Returns how many bytes the flow will have sent in this round and the last, once its next packet
@@ -120,4 +122,9 @@ pub fn Flow.start_round(edit self) {
   @sent_this_round = 0
 }
 
-pub fn Flow.release_spare_memory(edit self) { @waiting.shrink_to_fit() }
+// Shrinking copies the queue, and so does growing again, so this leaves one that's still long.
+pub fn Flow.release_spare_memory(edit self) {
+  if @waiting.size >= @longest / 4 { return }
+  @waiting.shrink_to_fit()
+  @longest = @waiting.size
+}
