@@ -10,6 +10,8 @@
 - **What would a plain queue have been sent?** We assume the same packets at the same times. A
   download that slows down when it loses packets would really have pushed a plain queue harder, so
   the comparison is kind to the plain queue.
+- **Who may use the relay?** The spec names no accounts, so anyone who can reach it may pair up, and
+  a pair's name is its only secret. Shares go to pairs, so someone with many pairs gets many shares.
 
 ## Rules that must always hold
 1. My packets reach my partner, and nobody else, in the order that I sent them.
@@ -19,3 +21,25 @@
 5. Pausing for an instant never earns a heavy flow extra turns.
 6. A brief burst that fits in memory loses nothing.
 7. A flow that stays backed up loses packets more and more often, until it clears.
+
+## Other rules
+- A packet counts as its datagram plus 28 bytes of IPv4 and UDP headers, on the line and in memory.
+  With the tiniest packets, the process takes about five times `--memory`.
+- Each pair is granted 1,500 bytes a round, and can't save up its turns. A call that needs more than
+  an equal share of the line is treated like any heavy flow.
+- A new pair gets its first turn when the round that's in progress ends.
+- A packet is late once it has waited 5 ms, or the time for one and a half full packets if that's
+  longer. Early drops begin an interval after a flow's first burst has left, if it's still late.
+- Nothing is dropped early unless more than 1,500 bytes of its flow are waiting behind it.
+- When memory overflows, the pair that holds the most loses its oldest packets.
+- When either caller leaves or is silent for a minute, the pair ends and its waiting packets are
+  dropped.
+- There may be 1,024 pairs, and one IPv4 address or IPv6 /64 may open 256 of them.
+- "Delivered" means handed to the system. Datagrams that are lost before the relay reads them, or
+  that come from a caller with no partner, belong to no flow and aren't counted.
+- A datagram that isn't a request gets no answer. Answers such as `paired` skip the queues, and
+  aren't charged to the line.
+- A ticket is good for one address and port until the relay restarts. `send` has no ticket, so
+  someone who can forge a caller's address and port can send in its name.
+- The plain queue's delay for a packet is counted when it arrives, and the real one when it leaves.
+- At a shutdown, waiting packets are discarded and callers aren't told.
