@@ -69,7 +69,8 @@ columns say what one first-in, first-out queue with the same speed and memory wo
 - The waiting packets never exceed `--memory`. None is dropped for room unless memory overflows and
   its pair holds more than an equal share.
 - A packet isn't dropped early if it came within an interval (the round trip, plus the time for two
-  full packets) of its pair's queue being clear. Each further drop is due sooner, by 1/√drops.
+  full packets) of its pair's queue being clear. After the nth drop, the next is due that
+  interval / √n later.
 - A caller's partner is someone else who joined under the same name, and no newcomer takes a seat.
 - No index or sum in the relay's own code can fail, apart from 64-bit counts of packets. A few
   assumptions, such as that each pair has a queue, are checked as it runs.

@@ -51,7 +51,7 @@ pub fn Scheduler.add(edit self, name: Str, take packet: Packet) {
   // A flow loses nothing unless memory overflows, and it holds more than an equal share of it.
   claim every other, flow in old @flows {
     wanted = flow.held + if other == name { packet.cost() } else { 0 }
-    if old @held + packet.cost() <= @memory or wanted * (old @flows).size <= @memory {
+    if old @held + packet.cost() <= @memory or wanted <= @memory / (old @flows).size {
       @flows[other].held == wanted
     }
   }
@@ -61,26 +61,33 @@ pub fn Scheduler.add(edit self, name: Str, take packet: Packet) {
   flow.push(packet)
   spec offered = @flows
   spec offered_bytes = @held
+  spec share = @memory / @flows.size
   while @held > @memory {
+    invariant @held == @flows.values().sum(each => each.held)
     invariant @flows.size == offered.size and @held <= offered_bytes
     invariant every other, was in offered {
       @flows.has(other)
         and @flows[other].held <= was.held
-        and if offered_bytes <= @memory or was.held * offered.size <= @memory {
-          @flows[other].held == was.held
-        }
+        and if offered_bytes <= @memory or was.held <= share { @flows[other].held == was.held }
     }
 
     victim = fattest_name(@flows) else never
-    prove @flows[victim].held * offered.size > @memory by {
-      sum_bounds(@flows.values(), each => each.held, 0, @flows[victim].held)
-    }
 
+    proof fattest_holds_its_share(@flows, @flows[victim].held, @memory)
     edit fattest = open_flow(edit @flows, victim)
     held_before = fattest.held
     fattest.drop_oldest(:no_room)
     @held -= held_before - fattest.held
   }
+}
+
+// This is why, when memory overflows, the fattest flow holds more than an equal share of it.
+proof fn fattest_holds_its_share(flows: Map<Text, Flow>, most_held: Int, memory: Memory) {
+  require every _, flow in flows { flow.held <= most_held }
+  require flows.values().sum(flow => flow.held) > memory
+  claim most_held > memory / flows.size
+
+  sum_bounds(flows.values(), flow => flow.held, 0, most_held)
 }
 
 fn fattest_name(flows: Map<Text, Flow>) -> Text? {
@@ -92,7 +99,6 @@ fn fattest_name(flows: Map<Text, Flow>) -> Text? {
   var best: Str? = none, most_held = 0
   for name, flow in flows {
     invariant most_held == if best is some(so_far) { flows.get(so_far)?.held } else { 0 }
-    invariant (best is none) == (most_held == 0)
     invariant every seen, other in flows { _rest.has(seen) or other.held <= most_held }
 
     if flow.held > most_held {
@@ -160,13 +166,10 @@ pub fn Scheduler.step(edit self, now: MonotonicTime) -> Step {
 
   name = lightest(@flows) else {
     for _, edit flow in @flows { flow.start_round() }
-    lightest(@flows) else {
-      prove every _, flow in @flows { flow.held == 0 }
-      return :idle
-    }
+    lightest(@flows) else return :idle
   }
 
-  // What each waiting flow has been granted in this step, which is a turn or nothing.
+  // This is why the step is fair: every waiting flow has just gained the same, a turn or nothing.
   spec granted = @flows[name].credit - (old @flows)[name].credit
   prove every other, was in old @flows {
     gained = @flows[other].credit - was.credit
