@@ -19,6 +19,9 @@ pub type Bottleneck {
 }
 
 pub fn Bottleneck.new(speed: Speed, memory: Memory, round_trip: RoundTrip) -> Bottleneck {
+  claim result.line.speed == speed and result.scheduler.memory == memory
+  claim result.scheduler.tuning.interval == round_trip + crossing_time(speed, 1500) * 2
+
   Bottleneck {
     line: Line(speed),
     scheduler: Scheduler(memory, tuning_for(speed, round_trip)),

@@ -25,6 +25,13 @@ data Options is cli.Cli {
 
 // The exit code is 2 for a bad option, and 1 for any other failure.
 fn main() {
+  // The queues are made with the options just as they were given.
+  claim before Bottleneck.new(speed, memory, round_trip) {
+    any cli.read<Options>(_, _, _, _, _) returned given {
+      speed == given.kbit and memory == given.memory and round_trip == given.round_trip
+    }
+  }
+
   options = cli.read<Options>("relay")
   tokens = config.token_from_env("ATTENDANT_TOKEN", "attendant")
   socket = net.listen_udp(options.listen.host, options.listen.port)

@@ -1,17 +1,12 @@
 // These tests run the real main on a simulated network and clock.
 import tasks
 import server/scenarios { checkpoint, run_command, send_sigterm, udp_connect_to, wait, write_bytes }
+import ./scenes { Pair, addresses, reported, token, with_exact_times, with_options }
 
 with scenarios
 
-const token = "0123456789abcdef"
-const addresses = "--listen 127.0.0.1:8090 --attendant 127.0.0.1:8090"
-
 // At this speed, a packet of 1500 bytes takes a second.
-fn with_relay(scenario: fn()) {
-  settings = "ATTENDANT_TOKEN={token} {addresses} --kbit 12"
-  scenarios.run(main, settings: settings.words().list(), scenario)
-}
+fn with_relay(scenario: fn()) { with_options("--kbit 12", scenario) }
 
 // Sends a datagram, unless it's empty, and returns the next one that arrives in time.
 fn ask(caller: Str, datagram: Str, limit: Duration = 100ms) -> Text {
@@ -120,6 +115,41 @@ test "an option that's out of range is refused" {
     options =
       each("--kbit 0", "--kbit 1000001", "--kbit 64 --memory 1499", "--kbit 64 --round-trip 0s", "")
     expect run_command("ATTENDANT_TOKEN={token} {addresses} {options}").exit_code == 2
+  })
+}
+
+test "--memory is how much may wait, here and in the plain queue" {
+  (option, room) =
+    each(("--memory 4499", 2), ("--memory 4500", 3), ("", 666), ("--memory 1020000", 680))
+  with_exact_times("--kbit 1 {option}", () => {
+    download = Pair("download")
+
+    // The first goes straight onto the line.
+    for number in 0..1 + room + 5 {
+      download.sender.send(number)
+      wait(1ms)
+    }
+
+    expect reported("download", "delivered waiting no-room plain-dropped") == "1 {room} 5 5"
+  })
+}
+
+// Packets come every 6 ms and leave every 12 ms, and the last that isn't late leaves at 34 ms. What
+// comes in the next interval (the round trip plus 24 ms) is a burst, and the first drop is an
+// interval after that has left.
+test "--round-trip is how long a sender gets before it's dropped from" {
+  (option, interval_ms) = each(("--round-trip 3ms", 27), ("", 124), ("--round-trip 603ms", 627))
+  with_exact_times("--kbit 1000 {option}", () => {
+    download = Pair("download")
+    for number in 0..200 {
+      download.sender.send(number)
+      wait(6ms)
+    }
+
+    heard = download.receiver.hear_numbers()
+    var first_lost = 0
+    while heard.has(first_lost) { first_lost += 1 }
+    expect first_lost == (34 + interval_ms).ceil_div(6) + interval_ms.ceil_div(12)
   })
 }
 

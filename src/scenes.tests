@@ -1,0 +1,83 @@
+// Helpers for the tests that run the real main. A scene's own steps each take some simulated time,
+// so tests of timing use these callers, whose datagrams take none.
+import net
+import sim
+import tasks
+import server/scenarios { connect_to, write_bytes }
+import ./main
+
+pub const token = "0123456789abcdef"
+pub const addresses = "--listen 127.0.0.1:8090 --attendant 127.0.0.1:8090"
+
+pub fn with_options(options: Str, scenario: fn()) {
+  settings = "ATTENDANT_TOKEN={token} {addresses} {options}"
+  scenarios.run(main.main, settings: settings.words().list(), scenario)
+}
+
+// For tests that expect exact figures, which depend on just when each datagram is read.
+pub fn with_exact_times(options: Str, scenario: fn()) {
+  sim.set_max_delay(0ms)
+  with_options(options, scenario)
+}
+
+pub type Caller { socket: net.Socket }
+
+pub fn Caller.new() -> Caller {
+  :ok(socket) = Udp.connect("127.0.0.1", 8090) else panic("there's no socket to be had")
+  Caller { socket }
+}
+
+pub fn Caller.say(self, datagram: Str) { expect Udp.write(@socket, datagram) is :sent }
+
+// Sends a numbered packet that takes this many bytes on the line.
+pub fn Caller.send(self, number: Int, cost: Int = 1500) { @say("send {number}".pad_end(cost - 28)) }
+
+pub fn Caller.hear(self, limit: Duration = 100ms) -> Text? {
+  var bytes = List<u8>()
+  :ok(_, _) =
+    tasks.limit_waits(limit, () => Udp.receive(@socket, edit bytes, 2000)) else return none
+  bytes.utf8_lossy()
+}
+
+// Returns the numbers of the packets that arrive, until none has for a while.
+pub fn Caller.hear_numbers(self, limit: Duration = 2s) -> List<Int> {
+  var numbers = List<Int>()
+  while @hear(limit) is some(datagram) {
+    numbers.push(datagram.trim_prefix("data ").trim().to_int() else panic("that isn't a packet"))
+  }
+
+  numbers
+}
+
+pub fn Caller.ask(self, datagram: Str) -> Text? {
+  @say(datagram)
+  @hear()
+}
+
+pub fn Caller.ticket(self) -> Text {
+  offer = @ask("leave 0000000000000000") else panic("no ticket was offered")
+  offer.trim_prefix("use ")
+}
+
+pub fn Caller.join(self, name: Str) -> Text? { @ask("join {name} {@ticket()}") }
+
+pub data Pair { sender: Caller, receiver: Caller }
+
+pub fn Pair.new(name: Str) -> Pair {
+  pair = Pair { sender: Caller(), receiver: Caller() }
+  expect pair.sender.join(name) == "waiting"
+  expect pair.receiver.join(name) == "paired" and pair.sender.hear() == "paired"
+  pair
+}
+
+// Fetches the report, and returns the figures in one pair's row that are under these headings.
+pub fn reported(name: Str, headings: Str) -> Text {
+  connection = net.connect("127.0.0.1", 8090)
+  connection.add("report {token}\n".bytes)
+  var report = ""
+  while connection.next() is some(bytes) { report.add(bytes.utf8_lossy()) }
+
+  rows = report.lines().map(line => line.words().list())
+  row = rows.first_where(cells => cells[0] == name) else panic("a row is missing")
+  headings.words().map(heading => row[rows[0].find(heading) else panic("no such column")]).join(" ")
+}
