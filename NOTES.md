@@ -37,6 +37,8 @@
 - There may be 1,024 pairs, and one IPv4 address or IPv6 /64 may open 256 of them.
 - "Delivered" means handed to the system. Datagrams that are lost before the relay reads them, or
   that come from a caller with no partner, belong to no flow and aren't counted.
+- A packet that the system refuses isn't tried again. It has still used its time on the line, and
+  its wait counts in the delays.
 - A datagram that isn't a request gets no answer. Answers such as `paired` skip the queues, and
   aren't charged to the line.
 - A ticket is good for one address and port until the relay restarts. `send` has no ticket, so

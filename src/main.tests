@@ -176,6 +176,18 @@ test "the attendant sees each pair's counts and delays, but only with the token"
   })
 }
 
+test "a packet that the system won't send is counted as failed, and the rest still go" {
+  with_exact_times("--kbit 12", () => {
+    (idle, download) = (Pair("idle"), Pair("download"))
+    for number in 1..=3 { download.sender.send(number) }
+    wait(500ms)
+    Udp.reply.answer_next(each(:refused, :closed, :timed_out))
+    expect download.receiver.hear_numbers(limit: 3s) == [1, 3] and idle.receiver.hear() is none
+    expect reported("download", "received delivered waiting failed") == "3 2 0 1"
+    expect reported("(all)", "received delivered waiting failed") == "3 2 0 1"
+  })
+}
+
 test "the relay doesn't start without a token for the attendant" {
   scenarios.run(main, autostart: false, () => {
     expect run_command("{addresses} --kbit 64").exit_code == 2

@@ -110,6 +110,21 @@ fn Relay.forward(edit self, caller: net.Peer, payload: [u8], now: MonotonicTime)
 }
 
 fn Relay.send_due(self, now: MonotonicTime) {
+  // Each packet that leaves a queue is either taken by the system or counted as unsent.
+  claim Queues.depart.calls.count(call => call.result is some(some(_)))
+    == Udp.reply.calls.count(call => call.result is some(:sent)) + Queues.count_unsent.calls.size
+
+  claim before Queues.count_unsent(name) {
+    last Queues.depart returned some(departure) and name == departure.name
+  }
+
+  // It goes as it is, to whoever has the seat that it was queued for.
+  claim before Udp.reply(_, recipient, datagram) {
+    last Queues.depart returned some(departure)
+      and datagram == departure.packet.datagram
+      and @pairs.seat_of(recipient) == Seat { name: departure.name, side: departure.packet.to }
+  }
+
   while Queues.depart(now) is some(departure) {
     recipient = @caller_in(Seat { name: departure.name, side: departure.packet.to })
     if not @send(recipient, departure.packet.datagram) { Queues.count_unsent(departure.name) }
