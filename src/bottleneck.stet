@@ -2,6 +2,7 @@
 import ./codel { RoundTrip, tuning_for }
 import ./counts { Counts }
 import ./delays { Delays }
+import ./flow { Flow }
 import ./line { Line, Speed, crossing_time }
 import ./packet { Datagram, Memory, Packet }
 import ./pairs { Seat }
@@ -17,6 +18,11 @@ pub type Bottleneck {
   pub readonly delays: Map<Text, Delays> = Map(),  // for each open flow that has had a packet
   pub readonly all_delays: Delays = Delays {},     // since the relay started
 }
+  // No delays outlive their pair, for the next one with that name to inherit.
+  claim every name, _ in @delays { @scheduler.flows.has(name) }
+
+  // Whatever was waiting when a pair ended is counted as dropped.
+  claim @ended.unsettled() == 0
 
 pub fn Bottleneck.new(speed: Speed, memory: Memory, round_trip: RoundTrip) -> Bottleneck {
   claim result.line.speed == speed and result.scheduler.memory == memory
@@ -29,9 +35,25 @@ pub fn Bottleneck.new(speed: Speed, memory: Memory, round_trip: RoundTrip) -> Bo
   }
 }
 
-pub fn Bottleneck.open(edit self, name: Str) { @scheduler.open(name) }
+pub fn Bottleneck.open(edit self, name: Str) {
+  // A new pair starts with nothing, whoever had its name before.
+  claim if not (old @scheduler).flows.has(name) {
+    identical(@scheduler.flows[name], Flow()) and not @delays.has(name)
+  }
+
+  @scheduler.open(name)
+}
 
 pub fn Bottleneck.close(edit self, name: Str) {
+  claim not @scheduler.flows.has(name)
+
+  // The total keeps the pair's counts.
+  claim (old @scheduler).flows.get(name) is some(flow)
+    and @ended.received == old @ended.received + flow.counts.received
+    and @ended.delivered == old @ended.delivered + flow.counts.delivered
+    and @ended.dropped_early == old @ended.dropped_early + flow.counts.dropped_early
+    and @ended.dropped_for_room == old @ended.dropped_for_room + flow.counts.dropped_for_room
+
   @ended = @ended.plus(@scheduler.close(name))
   @delays.swap_remove(name)
 }

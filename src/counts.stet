@@ -13,6 +13,11 @@ pub data Counts {
   undeliverable: Int = 0,
 }
 
+// The packets that have been neither delivered nor dropped.
+pub spec fn Counts.unsettled(self) -> Int {
+  @received - @delivered - @dropped_early - @dropped_for_room - @undeliverable
+}
+
 pub fn Counts.add_drop(edit self, reason: DropReason) {
   match reason {
     :early => @dropped_early += 1

@@ -48,3 +48,19 @@ test "the total still counts the pairs that have ended" {
     "(all) 3 1 1 0 0 1 0.0 0.0 100.7 202.0 0",
   ]
 }
+
+test "the next pair with a name starts with no counts and no delays" {
+  var bottleneck = Bottleneck(8, memory: 1500, round_trip: 100ms)
+  bottleneck.open("call")
+  for _ in 0..3 {
+    bottleneck.arrive(Seat { name: "call", side: :first }, List.filled(972, u8(0)), start)
+    _ = bottleneck.depart(start)
+  }
+
+  figures = "0.0 0.0 499.0 998.0 1"
+  expect words_of(format(bottleneck.report_rows()))[1] == "call 3 1 1 0 1 0 {figures}"
+  bottleneck.close("call")
+  bottleneck.open("call")
+  expect words_of(format(bottleneck.report_rows()))[1..]
+    == ["call 0 0 0 0 0 0 - - - - 0", "(all) 3 1 0 0 1 1 {figures}"]
+}

@@ -31,6 +31,10 @@ fn open_flow(flows: Map<Text, Flow>, name: Str) -> edit Flow {
 
 // Drops whatever the flow has waiting, and returns its final counts.
 pub fn Scheduler.close(edit self, name: Str) -> Counts {
+  claim (old @flows).get(name) is some(open)
+    and result == Counts { ..open.counts, undeliverable: result.undeliverable }
+    and result.unsettled() == 0
+
   var flow = @flows.swap_remove(name) else panic("only an open flow is closed")
   @held -= flow.held
   while not flow.waiting.is_empty() { flow.drop_oldest(:undeliverable) }
