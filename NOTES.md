@@ -6,7 +6,11 @@
   modeled.
 - **How brief is a brief burst?** We take it as whatever a flow sends within one interval (about
   100 ms) of last being clear. It's all kept, however long it takes to drain. The usual CoDel would
-  cut such a burst on a slow line.
+  cut such a burst on a slow line. A flow is clear while it has 1,500 bytes or less waiting, and
+  whenever one of its packets leaves without being late.
+- **When does a burst fit in memory?** We take it as fitting beside what the others have waiting, or
+  else in an equal share of the memory. One that overflows the memory while it holds the most loses
+  packets, though it would have fitted alone.
 - **What would a plain queue have been sent?** We assume the same packets at the same times. A
   download that slows down when it loses packets would really have pushed a plain queue harder, so
   the comparison is kind to the plain queue.

@@ -146,3 +146,78 @@ test "a download that reacts to losses keeps the line busy and its queue short" 
   expect bytes > speed * 125 * 60 * 80 / 100
   expect bottleneck.counts("a").dropped_for_room == 0
 }
+
+// A line of 512 kbit/s, on which the flow "page" has these downloads for rivals.
+type Crowd { bottleneck: Bottleneck, downloads: List<Text>, now: MonotonicTime = start }
+
+fn Crowd.new(size: Int) -> Crowd {
+  downloads = List.filled_by(size, number => "download-{number}")
+  var bottleneck = bottleneck_of(["page"], speed: 512)
+  for name in downloads { bottleneck.open(name) }
+  Crowd { bottleneck, downloads }
+}
+
+fn Crowd.page(self) -> read Flow { @bottleneck.scheduler.flows["page"] }
+
+// Lets time pass, while the downloads stay backed up.
+fn Crowd.wait(edit self, ms: Int) {
+  for _ in 0..ms {
+    for name in @downloads {
+      @bottleneck.offer(name, 1500, @now, count: 8 - @bottleneck.scheduler.flows[name].waiting.size)
+    }
+
+    _ = @bottleneck.flush(@now)
+    @now += 1ms
+  }
+}
+
+fn Crowd.send(edit self, count: Int, gap_ms: Int, cost: Int = 1500) {
+  for _ in 0..count {
+    @bottleneck.offer("page", cost, @now)
+    @wait(gap_ms)
+  }
+}
+
+fn Crowd.drain(edit self, down_to: Int = 0) {
+  while @page().waiting.size > down_to { @wait(1) }
+}
+
+// Sends 50 packets in a tenth of a second, and expects none of the flow's packets to be dropped.
+fn Crowd.expect_burst_kept(edit self) {
+  expected = Counts {
+    ..@page().counts,
+    received: @page().counts.received + 50,
+    delivered: @page().counts.delivered + @page().waiting.size + 50,
+  }
+
+  @send(50, gap_ms: 2)
+  @drain()
+  expect @page().counts == expected
+}
+
+test "a burst loses nothing beside downloads that are being dropped from" {
+  var crowd = Crowd(each(1, 3, 10))
+  crowd.wait(each(0, 3000))
+  crowd.expect_burst_kept()
+  crowd.expect_burst_kept()
+  expect crowd.downloads.all(name => crowd.bottleneck.counts(name).dropped_early > 0)
+}
+
+test "a burst loses nothing in a flow that was dropped from and has since cleared" {
+  var crowd = Crowd(each(0, 3))
+  crowd.send(150, gap_ms: 10)
+  crowd.drain(down_to: each(0, 1))
+  expect crowd.page().counts.dropped_early > 10
+  crowd.wait(each(0, 80, 3000))
+  crowd.expect_burst_kept()
+}
+
+test "a burst loses nothing behind one packet that's still waiting for its turn" {
+  var crowd = Crowd(10)
+  crowd.wait(1000)
+  crowd.send(4, gap_ms: 0)
+  crowd.drain(down_to: 1)
+  crowd.wait(200)
+  expect crowd.page().waiting.size == 1
+  crowd.expect_burst_kept()
+}

@@ -46,9 +46,10 @@ pub fn Flow.new() -> Flow { Flow {} }
 pub fn Flow.push(edit self, take packet: Packet) {
   proved require @held <= max_memory
   claim @queue() == (old self).queue() + [packet]
-  claim if old @held == 0 { @codel.clear_at == packet.arrived_at }
+  claim if old @held <= 1500 { @codel.clear_at == packet.arrived_at } else { @codel == old @codel }
 
-  if @waiting.is_empty() { @codel.mark_clear(packet.arrived_at) }
+  // One packet isn't a standing queue, however long the other flows keep it waiting for its turn.
+  if @held <= max_cost { @codel.mark_clear(packet.arrived_at) }
   @counts.received += 1
   @held += packet.cost()
   @waiting.push_back(packet)
