@@ -13,10 +13,10 @@ pub data Counts {
   undeliverable: Int = 0,
 }
 
+pub spec fn Counts.dropped(self) -> Int { @dropped_early + @dropped_for_room + @undeliverable }
+
 // The packets that have been neither delivered nor dropped.
-pub spec fn Counts.unsettled(self) -> Int {
-  @received - @delivered - @dropped_early - @dropped_for_room - @undeliverable
-}
+pub spec fn Counts.unsettled(self) -> Int { @received - @delivered - @dropped() }
 
 pub fn Counts.add_drop(edit self, reason: DropReason) {
   match reason {

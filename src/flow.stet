@@ -39,6 +39,11 @@ pub spec fn Flow.is_rest_of(self, earlier: [Packet]) -> Bool {
   @queue().size <= earlier.size and @queue() == earlier[earlier.size - @queue().size..]
 }
 
+// Whether the next packet came more than an interval after the flow was last clear.
+pub spec fn Flow.is_past_burst(self, tuning: Tuning) -> Bool {
+  @queue().first() is some(next) and next.arrived_at - @codel.clear_at > tuning.interval
+}
+
 pub fn Flow.new() -> Flow { Flow {} }
 
 // The credit stays as it is, even if the queue was empty. Topping it up here, as the usual FQ-CoDel

@@ -56,8 +56,14 @@ pub fn Scheduler.add(edit self, name: Str, take packet: Packet) {
   claim every other, flow in old @flows {
     wanted = flow.held + if other == name { packet.cost() } else { 0 }
     if old @held + packet.cost() <= @memory or wanted <= @memory / (old @flows).size {
-      @flows[other].held == wanted
+      @flows[other].held == wanted and @flows[other].counts.dropped() == flow.counts.dropped()
     }
+  }
+
+  // A flow with no more than one full packet waiting is clear, so this may begin a burst.
+  claim every other, flow in old @flows {
+    is_clear = other == name and flow.held <= 1500
+    @flows[other].codel.clear_at == if is_clear { packet.arrived_at } else { flow.codel.clear_at }
   }
 
   edit flow = open_flow(edit @flows, name)
@@ -72,7 +78,9 @@ pub fn Scheduler.add(edit self, name: Str, take packet: Packet) {
     invariant every other, was in offered {
       @flows.has(other)
         and @flows[other].held <= was.held
-        and if offered_bytes <= @memory or was.held <= share { @flows[other].held == was.held }
+        and if offered_bytes <= @memory or was.held <= share {
+          @flows[other].held == was.held and @flows[other].counts == was.counts
+        }
     }
 
     victim = fattest_name(@flows) else never
@@ -166,6 +174,15 @@ pub fn Scheduler.step(edit self, now: MonotonicTime) -> Step {
           <= @flows[other].credit + result.bytes_from(other) - other_flow.credit
       }
     }
+  }
+
+  // A flow loses nothing while the packet at its front is part of a burst.
+  claim every name, flow in old @flows {
+    if not flow.is_past_burst(@tuning) { @flows[name].counts.dropped() == flow.counts.dropped() }
+  }
+
+  claim every name, flow in old @flows {
+    @flows[name].codel.clear_at == flow.codel.clear_at or @flows[name].codel.clear_at == now
   }
 
   name = lightest(@flows) else {

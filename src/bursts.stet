@@ -1,0 +1,49 @@
+// The rule about bursts, stated over any run of the scheduler. This is only here to be proved, and
+// the program doesn't call it.
+import ./fairness { Event }
+import ./packet { Packet }
+import ./scheduler { Scheduler }
+
+// Whether there's room for all that `name` has waiting, once `sender` has added this packet.
+fn fits(scheduler: Scheduler, name: Str, sender: Str, packet: Packet) -> Bool {
+  wanted = scheduler.flows[name].held + if sender == name { packet.cost() } else { 0 }
+  scheduler.held + packet.cost() <= scheduler.memory
+    or wanted <= scheduler.memory / scheduler.flows.size
+}
+
+// Begins a burst with `first`, and plays the events until a packet from after the burst reaches the
+// front of the queue, the burst no longer fits in memory or its pair ends.
+pub fn play_burst(edit scheduler: Scheduler, name: Str, first: Packet, events: [Event]) {
+  require scheduler.flows.has(name) and scheduler.flows[name].held <= 1500
+  require fits(scheduler, name, name, first)
+
+  // Whatever the flow lost before, and whatever the others do, it loses nothing more.
+  spec earlier = (old scheduler).flows[name].counts
+  claim scheduler.flows[name].counts.dropped() == earlier.dropped()
+
+  began_at = first.arrived_at
+  scheduler.add(name, first)
+  for event in events {
+    invariant scheduler.flows.has(name) and scheduler.flows[name].codel.clear_at >= began_at
+    invariant scheduler.flows[name].counts.dropped() == earlier.dropped()
+
+    if scheduler.flows[name].waiting.first() is some(next)
+        and next.arrived_at - began_at > scheduler.tuning.interval {
+      break
+    }
+
+    // The clock never runs back, so an event from before the burst is skipped.
+    match event {
+      :arrival(sender, packet) => if packet.arrived_at >= began_at {
+        if not fits(scheduler, name, sender, packet) { break }
+        scheduler.add(sender, packet)
+      }
+      :turn(now) => if now >= began_at { _ = scheduler.step(now) }
+      :opening(other) => scheduler.open(other)
+      :closing(other) => {
+        if other == name { break }
+        _ = scheduler.close(other)
+      }
+    }
+  }
+}
