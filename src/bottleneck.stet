@@ -59,6 +59,22 @@ pub fn Bottleneck.close(edit self, name: Str) {
 }
 
 pub fn Bottleneck.arrive(edit self, to: Seat, take bytes: List<u8>, now: MonotonicTime) {
+  // It's counted once, for its own pair, even if it's too large.
+  claim every name, was in (old @scheduler).flows {
+    @scheduler.flows.get(name) is some(flow)
+      and flow.counts.received == was.counts.received + if name == to.name { 1 } else { 0 }
+      and flow.counts.delivered == was.counts.delivered
+  }
+
+  // If it isn't too large, it's queued just as it came.
+  claim Scheduler.add.calls.size == if (old bytes).size <= 1472 { 1 } else { 0 }
+  claim before Scheduler.add(_, name, queued) {
+    name == to.name
+      and queued.to == to.side
+      and queued.datagram == old bytes
+      and queued.arrived_at == now
+  }
+
   datagram = Datagram.of(bytes) else return @scheduler.count_too_large(to.name)
   packet = Packet { datagram, to: to.side, arrived_at: now }
   plain_wait = @plain_queue.arrive(packet.cost(), now)
@@ -76,6 +92,18 @@ pub fn Bottleneck.depart(edit self, now: MonotonicTime) -> Departure? {
     some(departure) =>
       max(old @line.free_at, now - 2ms) + crossing_time(@line.speed, departure.packet.cost())
     none => old @line.free_at
+  }
+
+  // A pair's count of deliveries goes up exactly when one of its packets is returned.
+  claim every name, was in (old @scheduler).flows {
+    @scheduler.flows.get(name) is some(flow)
+      and flow.counts.delivered == was.counts.delivered + if result?.name == name { 1 } else { 0 }
+      and flow.counts.received == was.counts.received
+  }
+
+  // That packet is the one that the scheduler chose.
+  claim if result is some(departure) {
+    last Scheduler.step returned :sent(chosen) and chosen == departure
   }
 
   if not @line.is_free(now) { return none }
@@ -109,6 +137,10 @@ pub data Row { name: Text, counts: Counts, waiting: Int, delays: Delays }
 // Returns a row for each open pair, and then their total with the pairs that have ended. The
 // brackets keep the last row from being mistaken for a pair.
 pub fn Bottleneck.report_rows(self) -> List<Row> {
+  // In every row, each packet is delivered, dropped or waiting.
+  claim every row in result { row.counts.unsettled() == row.waiting }
+  claim result.size == @scheduler.flows.size + 1
+
   var rows = List<Row>()
   var total = Row { name: "(all)", counts: @ended, waiting: 0, delays: @all_delays }
   for name, flow in @scheduler.flows {

@@ -104,6 +104,14 @@ fn Relay.end_pair(edit self, name: Str) {
 }
 
 fn Relay.forward(edit self, caller: net.Peer, payload: [u8], now: MonotonicTime) {
+  // A payload is queued once if its sender has a partner, unchanged and for that partner's seat.
+  claim Queues.arrive.calls.size == if (old @pairs).partner_seat(caller) is none { 0 } else { 1 }
+  claim before Queues.arrive(to, datagram, arrived_at) {
+    (old @pairs).partner_seat(caller) == to
+      and datagram == "data ".bytes + payload
+      and arrived_at == now
+  }
+
   @pairs.mark_heard(caller, now)
   seat = @pairs.partner_seat(caller) else return @answer(caller, :alone)
   Queues.arrive(seat, protocol.delivery(payload), now)

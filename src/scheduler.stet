@@ -49,6 +49,15 @@ pub fn Scheduler.add(edit self, name: Str, take packet: Packet) {
       and @flows[other].is_rest_of(flow.queue() + if other == name { [packet] } else { [] })
   }
 
+  // It's counted as received by its own flow, and what makes room for it as dropped for room.
+  claim every other, flow in old @flows {
+    counts = @flows[other].counts
+    counts.received == flow.counts.received + if other == name { 1 } else { 0 }
+      and counts.delivered == flow.counts.delivered
+      and counts.dropped_early == flow.counts.dropped_early
+      and counts.undeliverable == flow.counts.undeliverable
+  }
+
   // Arriving earns no credit, even after a pause.
   claim every other, flow in old @flows { @flows[other].credit == flow.credit }
 
@@ -153,6 +162,15 @@ pub fn Scheduler.step(edit self, now: MonotonicTime) -> Step {
 
   claim every name, flow in old @flows {
     @flows.has(name) and @flows[name].is_rest_of(flow.queue())
+  }
+
+  // What's sent is counted as delivered, and anything else that leaves as dropped early.
+  claim every name, flow in old @flows {
+    counts = @flows[name].counts
+    counts.delivered == flow.counts.delivered + if result.bytes_from(name) > 0 { 1 } else { 0 }
+      and counts.received == flow.counts.received
+      and counts.dropped_for_room == flow.counts.dropped_for_room
+      and counts.undeliverable == flow.counts.undeliverable
   }
 
   // No flow that has credit for its next packet is passed over for a heavier one.
