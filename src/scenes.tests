@@ -1,5 +1,6 @@
 // Helpers for the tests that run the real main. A scene's own steps each take some simulated time,
 // so tests of timing use these callers, whose datagrams take none.
+import fake_net { Network }
 import net
 import sim
 import tasks
@@ -17,7 +18,10 @@ pub fn with_options(options: Str, scenario: fn()) {
 // For tests that expect exact figures, which depend on just when each datagram is read.
 pub fn with_exact_times(options: Str, scenario: fn()) {
   sim.set_max_delay(0ms)
-  with_options(options, scenario)
+  with_options(options, () => {
+    Network.set_faults(fake_net.no_faults)
+    scenario()
+  })
 }
 
 pub type Caller { socket: net.Socket }
@@ -37,6 +41,17 @@ pub fn Caller.hear(self, limit: Duration = 100ms) -> Text? {
   :ok(_, _) =
     tasks.limit_waits(limit, () => Udp.receive(@socket, edit bytes, 2000)) else return none
   bytes.utf8_lossy()
+}
+
+// Returns the datagrams that have already arrived.
+pub fn Caller.collect(self) -> List<Text> {
+  var datagrams = List<Text>(), bytes = List<u8>()
+  while Udp.receive_now(@socket, edit bytes, 2000) is :ok(_, _) {
+    datagrams.push(bytes.utf8_lossy())
+    bytes.clear()
+  }
+
+  datagrams
 }
 
 // Returns the numbers of the packets that arrive, until none has for a while.
@@ -70,14 +85,27 @@ pub fn Pair.new(name: Str) -> Pair {
   pair
 }
 
-// Fetches the report, and returns the figures in one pair's row that are under these headings.
-pub fn reported(name: Str, headings: Str) -> Text {
+pub data Report { text: Text }
+
+pub fn Report.fetch() -> Report {
   connection = net.connect("127.0.0.1", 8090)
   connection.add("report {token}\n".bytes)
-  var report = ""
-  while connection.next() is some(bytes) { report.add(bytes.utf8_lossy()) }
+  var text = ""
+  while connection.next() is some(bytes) { text.add(bytes.utf8_lossy()) }
+  Report { text }
+}
 
-  rows = report.lines().map(line => line.words().list())
+pub fn Report.names(self) -> List<Str> { @text.lines()[1..].map(line => line.cut(' ').0) }
+
+// Returns the figures in one pair's row that are under these headings.
+pub fn Report.figures(self, name: Str, headings: Str) -> Text {
+  rows = @text.lines().map(line => line.words().list())
   row = rows.first_where(cells => cells[0] == name) else panic("a row is missing")
   headings.words().map(heading => row[rows[0].find(heading) else panic("no such column")]).join(" ")
 }
+
+pub fn Report.count(self, name: Str, heading: Str) -> Int {
+  @figures(name, heading).to_int() else panic("that isn't a count")
+}
+
+pub fn reported(name: Str, headings: Str) -> Text { Report.fetch().figures(name, headings) }
