@@ -40,6 +40,38 @@ test "an idle line doesn't save up for a burst" {
   expect bottleneck.next_departure_at() == start + 1h + 10ms
 }
 
+// Sends all that's waiting, and joins the flows' names.
+fn Bottleneck.drain(edit self, from: MonotonicTime) -> Text {
+  var order = ""
+  while @next_departure_at() is some(due) {
+    order.add(@depart(max(due, from))?.name else panic("a packet was due"))
+  }
+
+  order
+}
+
+test "an idle line forgets who was heavy once the relay has woken twice" {
+  (wakes, order) = each((0, "dv"), (1, "dv"), (2, "vd"), (1000, "vd"))
+  var bottleneck = bottleneck_of(["d", "v"])
+  bottleneck.offer("v", 200, start, count: 7)
+  expect bottleneck.drain(start) == "vvvvvvv"
+  for _ in 0..wakes { expect bottleneck.depart(start + 1s) is none }
+  bottleneck.offer("d", 1500, start + 1s)
+  bottleneck.offer("v", 200, start + 1s)
+  expect bottleneck.drain(start + 1s) == order
+}
+
+test "waking the relay earns a pausing flow no turns, and does nothing while the line is busy" {
+  // The first packet is on the line for 10 ms.
+  (pause, order) = each((9ms, "spspspsp"), (10ms, "pspspsps"))
+  var bottleneck = bottleneck_of(["p", "s"])
+  bottleneck.offer("p", 1500, start)
+  expect bottleneck.drain(start) == "p"
+  for _ in 0..1000 { expect bottleneck.depart(start + pause) is none }
+  for name in ["p", "s"] { bottleneck.offer(name, 1500, start + pause, count: 4) }
+  expect bottleneck.drain(start + pause) == order
+}
+
 test "a packet that's too large, or that the system won't send, is counted as dropped" {
   var bottleneck = bottleneck_of(["a"])
   bottleneck.offer("a", 1501, start)

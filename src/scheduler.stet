@@ -150,7 +150,8 @@ pub spec fn Step.bytes_from(self, name: Str) -> Int {
   if self is :sent(departure) and departure.name == name { departure.packet.cost() } else { 0 }
 }
 
-// Gives one packet its turn.
+// Gives one packet its turn. If nothing is waiting it ends the round, so that an idle line forgets
+// who was heavy.
 pub fn Scheduler.step(edit self, now: MonotonicTime) -> Step {
   claim (result is :idle) == (old @held == 0)
   claim if result is :dropped { 0 < @held < old @held }
@@ -191,6 +192,13 @@ pub fn Scheduler.step(edit self, now: MonotonicTime) -> Step {
         @flows[name].credit + result.bytes_from(name) - flow.credit
           <= @flows[other].credit + result.bytes_from(other) - other_flow.credit
       }
+    }
+  }
+
+  // A round that ends while the line is idle leaves every flow with just one turn.
+  claim if result is :idle {
+    every name, flow in old @flows {
+      @flows[name].credit == 1500 and @flows[name].sent_lately() == flow.sent_this_round
     }
   }
 
