@@ -127,6 +127,8 @@ pub fn Bottleneck.count_unsent(edit self, name: Str) { @scheduler.count_unsent(n
 
 // When to call `depart` again, or none if nothing is waiting.
 pub fn Bottleneck.next_departure_at(self) -> MonotonicTime? {
+  claim if result is some(due) { due == @line.free_at } else { @scheduler.held == 0 }
+
   if @scheduler.held > 0 { @line.free_at } else { none }
 }
 

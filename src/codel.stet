@@ -55,8 +55,22 @@ pub fn Codel.should_drop(
   // Each drop brings the next one closer.
   claim if result {
     @drops == old @drops + 1
+      and @clear_at == old @clear_at
       and (old @next_drop_at) is some(due_at)
       and @next_drop_at == due_at + gap_after(@drops, tuning.interval)
+  }
+
+  // A flow that's backed up past its burst gets a time for its first drop, which is never put off.
+  // Only clearing calls it off.
+  claim if now - packet.arrived_at < tuning.target or behind <= 1500 {
+    @clear_at == now and @next_drop_at is none
+  } else if not result {
+    is_past_burst = packet.arrived_at - old @clear_at > tuning.interval
+    if is_past_burst and (old @next_drop_at) is none {
+      @clear_at == old @clear_at and @next_drop_at == now + tuning.interval
+    } else {
+      self == old self
+    }
   }
 
   if now - packet.arrived_at < tuning.target or behind <= max_cost {

@@ -83,6 +83,16 @@ pub fn Flow.serve(edit self, tuning: Tuning, now: MonotonicTime) -> Packet? {
     result is not none
   }
 
+  // A flow that's still backed up when a drop is due does lose the packet.
+  claim if (old self).is_past_burst(tuning)
+      and now - (old self).queue()[0].arrived_at >= tuning.target
+      and @held > 1500
+      and (old @codel.next_drop_at) is some(due_at) {
+    (result is none) == (now >= due_at)
+  } else {
+    result is not none
+  }
+
   claim @codel.clear_at == old @codel.clear_at or @codel.clear_at == now
 
   packet = @waiting.pop_front() else never
@@ -130,6 +140,8 @@ pub fn Flow.start_round(edit self) {
 
 // Shrinking copies the queue, and so does growing again, so this leaves one that's still long.
 pub fn Flow.release_spare_memory(edit self) {
+  claim @queue() == (old self).queue() and @counts == old @counts
+
   if @waiting.size >= @longest / 4 { return }
   @waiting.shrink_to_fit()
   @longest = @waiting.size
