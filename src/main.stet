@@ -4,6 +4,7 @@ must only panic explicitly
 import cli
 import net
 import tasks
+import server/auth_throttle
 import server/config
 import server/listener
 import ./attendant
@@ -21,6 +22,11 @@ data Options is cli.Cli {
   kbit: Speed,                    // the line's speed, in thousands of bits a second
   memory: Memory = 1_000_000,     // how many bytes may be waiting in all
   round_trip: RoundTrip = 100ms,  // how long senders take to notice a lost packet
+}
+
+// The report is only made for a connection that has given a valid token.
+claim before Queues.report_rows inside attendant.handle_connection {
+  auth_throttle.verify_token_text returned :valid(_)
 }
 
 // The exit code is 2 for a bad option, and 1 for any other failure.

@@ -176,6 +176,30 @@ test "the attendant sees each pair's counts and delays, but only with the token"
   })
 }
 
+test "nothing that an outsider is told depends on a pair's name, its packets or the token" {
+  (name, payload) = each(("tulip", "first secret"), ("tumbleweed", "second secret"))
+  with_relay(() => {
+    since = checkpoint()
+    pair("ann", "bo", name)
+    expect ask("ann", "send {payload}") == "" and hear("bo") == "data {payload}"
+    expect join("cy", "{name}-2") == "waiting"
+
+    expect ticket("eve").size == 16 and ask("eve", "send hello") == "alone"
+    expect ask("eve", "report {token}") == "" and leave("eve") == "ended"
+    for guess in ["tu", "TULIP", "tulip-"] {
+      expect join("eve", guess) == "waiting" and join("eve", "tulip") == "busy"
+      expect leave("eve") == "ended"
+    }
+
+    for guess in ["", token[..15], token[..15] + "0", token + "0"] {
+      expect ask("spy-{guess}", "report {guess}\n") == "error: wrong token\n"
+    }
+
+    expect leave("ann") == "ended" and hear("eve") == ""
+    for secret in [name, payload, token] { expect since.places_reached(secret).is_empty() }
+  })
+}
+
 test "a packet that the system won't send is counted as failed, and the rest still go" {
   with_exact_times("--kbit 12", () => {
     (idle, download) = (Pair("idle"), Pair("download"))

@@ -29,6 +29,10 @@ pub type Pairs<Caller: Key + Copy + Owned> {
   claim every seat, caller in @callers { @members.get(caller)?.seat == seat }
   claim every caller, member in @members { @callers.get(member.seat) == caller }
 
+  // A name is in use just while someone has its first seat, and the second is never taken alone.
+  claim every name, _ in @opened_by { @callers.has(Seat { name, side: :first }) }
+  claim every seat, _ in @callers { @opened_by.has(seat.name) }
+
 pub fn Pairs.new<Caller: Key + Copy + Owned>() -> Pairs<Caller> { Pairs<Caller> {} }
 
 pub type Joined = opened | completed | already_seated
@@ -37,6 +41,16 @@ pub type Refusal = taken | busy | full
 pub fn Pairs.join(edit self, caller: Caller, host: HostKey, name: Str, now: MonotonicTime) -> Joined
     fails Refusal {
   claim if succeeds { @seat_of(caller)?.name == name }
+
+  // A free caller is only refused if two others have that very name, or there's no room for a pair.
+  claim if (old self).seat_of(caller) is none {
+    succeeds
+      == if (old @callers).has(Seat { name, side: :first }) {
+        not (old @callers).has(Seat { name, side: :second })
+      } else {
+        (old @opened_by).size < 1024 and (old @opened_by).count((_, opener) => opener == host) < 256
+      }
+  }
 
   // Nobody loses a seat to a newcomer.
   claim every seat, seated in old @callers { @callers.get(seat) == seated }
@@ -67,6 +81,10 @@ fn Pairs.has_room_for(self, host: HostKey) -> Bool {
 
 // Frees the name and both seats, and returns whoever was in them.
 pub fn Pairs.end(edit self, name: Str) -> List<Caller> {
+  claim every seat: Seat {
+    @callers.get(seat) == if seat.name == name { none } else { (old @callers).get(seat) }
+  }
+
   @opened_by.swap_remove(name)
   var unseated = List<Caller>()
   for side in Side.all {

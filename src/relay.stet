@@ -28,6 +28,9 @@ type Relay { socket: read net.Socket, tickets: Tickets, pairs: Pairs<net.Peer> =
 
 // Serves until the task is canceled or the socket fails.
 pub fn run(socket: net.Socket) {
+  // All that a caller is ever sent is a queued packet, a fixed word or its own ticket.
+  claim never uses Udp.reply except [Relay.send_due, Relay.answer, Relay.check_ticket]
+
   var relay = Relay { socket, tickets: Tickets() }, datagram = List<u8>()
   var tidy_at = Clock.monotonic() + tidy_period
   loop {
@@ -53,6 +56,12 @@ pub fn run(socket: net.Socket) {
 }
 
 fn Relay.handle(edit self, caller: net.Peer, datagram: [u8], now: MonotonicTime) {
+  // Nobody joins or ends a pair without a ticket.
+  claim before Relay.join(_, joiner, _, _) { Relay.check_ticket(caller: joiner) returned true }
+  claim before Relay.end_pair(_, name) {
+    Relay.check_ticket(caller: caller) returned true and (old @pairs).seat_of(caller)?.name == name
+  }
+
   match protocol.parse(datagram) else return {
     :join(name, ticket) => if @check_ticket(caller, ticket) { @join(caller, name, now) }
     :send(payload) => @forward(caller, payload, now)
@@ -62,6 +71,12 @@ fn Relay.handle(edit self, caller: net.Peer, datagram: [u8], now: MonotonicTime)
 
 // Returns whether the ticket is the caller's own, and sends it the right one if it isn't.
 fn Relay.check_ticket(self, caller: net.Peer, given: [u8]) -> Bool {
+  claim before Udp.reply(_, recipient, datagram) {
+    last Tickets.ticket_for(_, holder) returned some(own)
+      and recipient == holder
+      and datagram == "use ".bytes + own.bytes
+  }
+
   ticket = @tickets.ticket_for(caller) else return false
   if tickets.matches(ticket, given) { return true }
   _ = @send(caller, protocol.ticket_offer(ticket))
@@ -144,7 +159,11 @@ fn Relay.caller_in(self, seat: Seat) -> net.Peer {
 }
 
 // An answer may be lost like any datagram, and then the caller asks again.
-fn Relay.answer(self, caller: net.Peer, answer: Answer) { _ = @send(caller, answer.name) }
+fn Relay.answer(self, caller: net.Peer, answer: Answer) {
+  claim before Udp.reply(_, recipient, datagram) { recipient == caller and datagram == answer.name }
+
+  _ = @send(caller, answer.name)
+}
 
 // Returns whether the system took the datagram.
 fn Relay.send(self, caller: net.Peer, datagram: [u8]) -> Bool {
