@@ -1,7 +1,7 @@
 // The queues and the line together. Nothing here waits or reads a clock.
 import ./codel { RoundTrip, tuning_for }
 import ./counts { Counts }
-import ./delays { Delays }
+import ./delays { Delays, Waits }
 import ./flow { Flow }
 import ./line { Line, Speed, crossing_time }
 import ./packet { Datagram, Memory, Packet }
@@ -104,6 +104,11 @@ pub fn Bottleneck.depart(edit self, now: MonotonicTime) -> Departure? {
   // That packet is the one that the scheduler chose.
   claim if result is some(departure) {
     last Scheduler.step returned :sent(chosen) and chosen == departure
+  }
+
+  // Only its wait is recorded, and in full.
+  claim before Waits.add(_, recorded) {
+    last Scheduler.step returned :sent(chosen) and recorded == now - chosen.packet.arrived_at
   }
 
   if not @line.is_free(now) { return none }

@@ -1,0 +1,105 @@
+// Sets the report's delays against a list of every packet's wait, here and in a plain queue.
+import ./bottleneck { Bottleneck }
+import ./fixtures { start }
+import ./packet { Cost }
+import ./pairs { Seat }
+
+// At this speed, a byte takes 10 microseconds.
+const kbit = 800
+const memory = 15_000
+
+type Name = a | b
+type Step = stream(Name, Cost, count: u8) | pause(ms: u16) | rejoin(Name)
+type Steps = List<Step> where it.size <= 12
+
+// A plain wait is none if the plain queue had no room.
+data History { actual: List<Duration> = [], plain: List<Duration?> = [] }
+
+data Place { cost: Int, leaves_at: MonotonicTime, crossed_at: MonotonicTime }
+
+type Trial {
+  bottleneck: Bottleneck,
+  now: MonotonicTime = start,
+  histories: Map<Text, History> = Map(),  // for each row of the report
+  places: List<Place> = [],               // all that the plain queue ever took
+}
+
+fn Trial.open(edit self, name: Str) {
+  @bottleneck.open(name)
+  @histories[name] = History {}
+}
+
+fn Trial.plain_wait(edit self, cost: Int) -> Duration? {
+  held = @places.sum(place => if place.leaves_at > @now { place.cost } else { 0 })
+  if held + cost > memory { return none }
+  begins_at = max(@places.last()?.crossed_at else MonotonicTime.distant_past(), @now - 2ms)
+  @places.push(Place { cost, leaves_at: begins_at, crossed_at: begins_at + cost * 10us })
+  max(begins_at - @now, 0s)
+}
+
+fn Trial.offer(edit self, name: Str, cost: Int) {
+  @bottleneck.arrive(Seat { name, side: :first }, List.filled(cost - 28, u8(0)), @now)
+  wait = @plain_wait(cost)
+  for row in [name, "(all)"] { @histories[row].plain.push(wait) }
+}
+
+fn Trial.pause(edit self, time: Duration) {
+  ends_at = @now + time
+  while @bottleneck.next_departure_at() is some(due) and due <= ends_at {
+    @now = max(@now, due)
+    departure = @bottleneck.depart(@now) else panic("a packet was due")
+    for row in [departure.name, "(all)"] {
+      @histories[row].actual.push(@now - departure.packet.arrived_at)
+    }
+  }
+
+  @now = ends_at
+}
+
+fn summary_of(waits: [Duration]) -> Waits {
+  Waits {
+    count: waits.size,
+    total_seconds: waits.sum(wait => wait.float_seconds()),
+    worst: waits.max() else 0s,
+  }
+}
+
+fn expect_true_delays(steps: [Step]) {
+  var trial = Trial { bottleneck: Bottleneck(kbit, memory, round_trip: 20ms) }
+  trial.histories["(all)"] = History {}
+  for name in Name.all { trial.open(name.name) }
+  for step in steps {
+    match step {
+      :stream(name, cost, count) => for _ in 0..count {
+        trial.offer(name.name, cost)
+        trial.pause(5ms)
+      }
+      :pause(ms) => trial.pause(Int(ms) * 1ms)
+      :rejoin(name) => {
+        trial.bottleneck.close(name.name)
+        trial.open(name.name)
+      }
+    }
+
+    for row in trial.bottleneck.report_rows() {
+      history = trial.histories[row.name]
+      expect row.delays.actual == summary_of(history.actual)
+      expect row.delays.plain == summary_of(history.plain.filter_map(wait => wait))
+      expect row.delays.plain_dropped == history.plain.count(wait => wait is none)
+    }
+  }
+}
+
+test "each row's delays are those of its own packets" (steps: Steps) { expect_true_delays(steps) }
+
+test "the delays stay true through drops, and a pair that ends while it's backed up" {
+  flood = Step.stream(:a, 1500, 100)
+  expect_true_delays([
+    flood,
+    :stream(:b, 200, 20),
+    :rejoin(:a),
+    flood,
+    :pause(999),
+    :stream(:a, 28, 1),
+  ])
+}
