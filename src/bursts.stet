@@ -17,15 +17,15 @@ pub fn play_burst(edit scheduler: Scheduler, name: Str, first: Packet, events: [
   require scheduler.flows.has(name) and scheduler.flows[name].held <= 1500
   require fits(scheduler, name, name, first)
 
-  // Whatever the flow lost before, and whatever the others do, it loses nothing more.
+  // Whatever the flow lost before, and whatever the others do, it isn't cut back again.
   spec earlier = (old scheduler).flows[name].counts
-  claim scheduler.flows[name].counts.dropped() == earlier.dropped()
+  claim scheduler.flows[name].counts.cut_back() == earlier.cut_back()
 
   began_at = first.arrived_at
   scheduler.add(name, first)
   for event in events {
     invariant scheduler.flows.has(name) and scheduler.flows[name].codel.clear_at >= began_at
-    invariant scheduler.flows[name].counts.dropped() == earlier.dropped()
+    invariant scheduler.flows[name].counts.cut_back() == earlier.cut_back()
 
     if scheduler.flows[name].waiting.first() is some(next)
         and next.arrived_at - began_at > scheduler.tuning.interval {
@@ -39,6 +39,9 @@ pub fn play_burst(edit scheduler: Scheduler, name: Str, first: Packet, events: [
         scheduler.add(sender, packet)
       }
       :turn(now) => if now >= began_at { _ = scheduler.step(now) }
+      :too_large(sender) => scheduler.count_too_large(sender)
+      :unsent(sender) => scheduler.count_unsent(sender)
+      :tidying => scheduler.release_spare_memory()
       :opening(other) => scheduler.open(other)
       :closing(other) => {
         if other == name { break }

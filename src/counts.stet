@@ -13,10 +13,11 @@ pub data Counts {
   undeliverable: Int = 0,
 }
 
-pub spec fn Counts.dropped(self) -> Int { @dropped_early + @dropped_for_room + @undeliverable }
+// The packets that the relay chose to drop.
+pub spec fn Counts.cut_back(self) -> Int { @dropped_early + @dropped_for_room }
 
 // The packets that have been neither delivered nor dropped.
-pub spec fn Counts.unsettled(self) -> Int { @received - @delivered - @dropped() }
+pub spec fn Counts.unsettled(self) -> Int { @received - @delivered - @cut_back() - @undeliverable }
 
 pub fn Counts.add_drop(edit self, reason: DropReason) {
   match reason {

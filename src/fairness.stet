@@ -3,7 +3,15 @@
 import ./packet { Packet }
 import ./scheduler { Scheduler }
 
-pub type Event = arrival(Text, Packet) | turn(MonotonicTime) | opening(Text) | closing(Text)
+// There's a case for each way to change a scheduler.
+pub type Event =
+  | arrival(Text, Packet)
+  | turn(MonotonicTime)
+  | opening(Text)
+  | closing(Text)
+  | too_large(Text)
+  | unsent(Text)
+  | tidying
 
 // Returns how many more bytes `rival` sends than `steady`, up to the time that `steady` has nothing
 // waiting or one of the two is closed.
@@ -22,6 +30,9 @@ pub fn lead(edit scheduler: Scheduler, events: [Event], rival: Str, steady: Str)
     if scheduler.flows[steady].held == 0 { break }
     match event {
       :arrival(name, packet) => scheduler.add(name, packet)
+      :too_large(name) => scheduler.count_too_large(name)
+      :unsent(name) => scheduler.count_unsent(name)
+      :tidying => scheduler.release_spare_memory()
       :opening(name) => scheduler.open(name)
       :closing(name) => {
         if name == rival or name == steady { break }

@@ -140,7 +140,8 @@ pub fn Flow.start_round(edit self) {
 
 // Shrinking copies the queue, and so does growing again, so this leaves one that's still long.
 pub fn Flow.release_spare_memory(edit self) {
-  claim @queue() == (old self).queue() and @counts == old @counts
+  claim @queue() == (old self).queue() and @counts == old @counts and @codel == old @codel
+  claim @credit == old @credit and @sent_lately() == (old self).sent_lately()
 
   if @waiting.size >= @longest / 4 { return }
   @waiting.shrink_to_fit()

@@ -65,7 +65,7 @@ pub fn Scheduler.add(edit self, name: Str, take packet: Packet) {
   claim every other, flow in old @flows {
     wanted = flow.held + if other == name { packet.cost() } else { 0 }
     if old @held + packet.cost() <= @memory or wanted <= @memory / (old @flows).size {
-      @flows[other].held == wanted and @flows[other].counts.dropped() == flow.counts.dropped()
+      @flows[other].held == wanted and @flows[other].counts.cut_back() == flow.counts.cut_back()
     }
   }
 
@@ -204,12 +204,14 @@ pub fn Scheduler.step(edit self, now: MonotonicTime) -> Step {
 
   // A flow loses nothing while the packet at its front is part of a burst.
   claim every name, flow in old @flows {
-    if not flow.is_past_burst(@tuning) { @flows[name].counts.dropped() == flow.counts.dropped() }
+    if not flow.is_past_burst(@tuning) { @flows[name].counts.cut_back() == flow.counts.cut_back() }
   }
 
   claim every name, flow in old @flows {
     @flows[name].codel.clear_at == flow.codel.clear_at or @flows[name].codel.clear_at == now
   }
+
+  claim before Flow.serve(_, tuning, served_at) { tuning == old @tuning and served_at == now }
 
   name = lightest(@flows) else {
     for _, edit flow in @flows { flow.start_round() }
