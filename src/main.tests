@@ -58,6 +58,18 @@ test "a ticket is only good for the address that it was sent to" {
   })
 }
 
+test "every digit of a ticket matters, and none is the same for all callers" {
+  with_relay(() => {
+    tickets = List.filled_by(12, number => ticket("caller-{number}"))
+    own = tickets[0]
+    for at in 0..16 {
+      other = tickets.first_where(other => other[at] != own[at]) else panic("a digit never varies")
+      forged = own[..at] + other[at..at + 1] + own[at + 1..]
+      expect ask("caller-0", "join call {forged}") == "use {own}"
+    }
+  })
+}
+
 test "leaving ends the pair for both callers, and takes a ticket" {
   with_relay(() => {
     pair("ann", "bo", "call")

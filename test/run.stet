@@ -1,5 +1,6 @@
-// Runs the built relay on real sockets and a real clock: a call beside a download, and then a flood
-// from as many pairs as it allows. PROGRAM is the relay's path, and PORT is a free port.
+// Runs the built relay on real sockets and a real clock: a call beside a download, a stolen ticket,
+// and a flood from as many pairs as it allows. PROGRAM is the relay's path, and PORT is a free
+// port.
 import error
 import exec
 import net
@@ -120,6 +121,19 @@ fn call_beside_download(port: net.Port) {
   check(F64((downloaded - 1) * 1500 + heard * 200) <= (seconds + 0.002) * 64_000, "it was too fast")
 }
 
+fn ticket_from_another_host(port: net.Port) {
+  shared_port = net.Port(port + 1)
+  owner = Caller { socket: net.listen_udp("127.0.0.2", shared_port), relay: port }
+  forger = Caller { socket: net.listen_udp("127.0.0.3", shared_port), relay: port }
+  owner.say("join call 0000000000000000")
+  offer = owner.hear() else panic("no ticket was offered")
+  request = "join call {offer.trim_prefix("use ")}"
+  forger.say(request)
+  check(forger.hear()?.starts_with("use ") == true, "a ticket was good on another host")
+  owner.say(request)
+  check(owner.hear() == "waiting", "a ticket wasn't good on its own host")
+}
+
 fn flood_from_every_pair(port: net.Port) {
   hosts: List<Host> = ["127.0.0.1", "127.0.0.2", "127.0.0.3", "127.0.0.4"]
   var pairs = List<Pair>()
@@ -169,5 +183,6 @@ fn with_relay(scene: fn(net.Port) fails error.Error) {
 
 fn main() {
   with_relay(call_beside_download)
+  with_relay(ticket_from_another_host)
   with_relay(flood_from_every_pair)
 }
