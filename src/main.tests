@@ -1,7 +1,7 @@
 // These tests run the real main on a simulated network and clock.
 import tasks
 import server/scenarios { checkpoint, run_command, send_sigterm, udp_connect_to, wait, write_bytes }
-import ./scenes { Pair, addresses, reported, token, with_exact_times, with_options }
+import ./scenes { Caller, Pair, addresses, reported, token, with_exact_times, with_options }
 
 with scenarios
 
@@ -47,6 +47,15 @@ test "a caller without a partner is told so" {
     expect join("cy", "other") == "waiting" and ask("cy", "send hello") == "alone"
     expect join("ann", "other") == "busy"
     expect ask("ann", "nonsense") == "" and hear("bo") == ""
+  })
+}
+
+test "a host that has opened all the pairs that it may is told that the relay is full" {
+  with_exact_times("--kbit 12", () => {
+    callers = List.filled_by(257, _ => Caller())
+    for number, caller in callers {
+      expect caller.join("pair-{number}") == if number < 256 { "waiting" } else { "full" }
+    }
   })
 }
 
@@ -109,6 +118,18 @@ test "packets leave in order at the line's speed, and a light flow passes a heav
     since = checkpoint()
     for number in 4..=5 { expect hear("reader", limit: 2s).trim() == "data {number}" }
     expect checkpoint().at - since.at == 2000
+  })
+}
+
+test "the relay wakes often enough to keep a fast line busy" {
+  with_exact_times("--kbit 120000", () => {
+    download = Pair("download")
+    for number in 0..200 { download.sender.send(number) }
+    began_at = Clock.monotonic()
+    for number in 0..200 { expect download.receiver.hear()?.trim() == "data {number}" }
+
+    // Ten packets take a millisecond, and an idle line has two in hand.
+    expect Clock.monotonic() - began_at == 18ms
   })
 }
 
@@ -243,5 +264,28 @@ test "the relay stops promptly when it's told to" {
     since = checkpoint()
     send_sigterm()
     expect since.exit_codes() == [0] and checkpoint().at - since.at < 1000
+  })
+}
+
+test "a bounced datagram doesn't stop the relay, and a broken socket ends it with an error" {
+  with_exact_times("--kbit 1000", () => {
+    call = Pair("call")
+    since = checkpoint()
+    Udp.receive.answer_next(:refused)
+    wait(2s)
+    call.sender.send(1)
+    expect call.receiver.hear_numbers() == [1]
+
+    Udp.receive.answer_next(:closed)
+    wait(2s)
+    expect since.exit_codes() == [1] and since.was_logged("the callers' socket failed")
+  })
+}
+
+test "the relay fails if either of its ports is in use" {
+  (udp, tcp) = each((8090, 8099), (8099, 8090))
+  with_relay(() => {
+    ports = "--listen 127.0.0.1:{udp} --attendant 127.0.0.1:{tcp}"
+    expect run_command("ATTENDANT_TOKEN={token} {ports} --kbit 64").exit_code == 1
   })
 }
