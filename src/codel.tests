@@ -36,7 +36,7 @@ test "short waits, and a queue of one packet, are left alone" {
 }
 
 test "dropping stops when the flow clears, and resumes sooner only if it soon backs up again" {
-  (clear_until, second_gap) = each((700, 50), (9000, 100))
+  (clear_until, second_gap) = each((700, 50), (2064, 50), (2065, 100), (9000, 100))
   var codel = clear_codel()
   expect codel.drop_times(0, 600, wait: 5ms).size == 7
   expect codel.drop_times(600, clear_until, wait: 0s).is_empty()
