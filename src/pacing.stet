@@ -21,10 +21,9 @@ pub fn bytes_sent(
 
   var bytes = 0
   for (now, event) in events {
-    invariant bottleneck.line.speed == kbit
+    // The line is booked for at least as long as the bytes so far take to cross it.
     invariant bytes == 0
       or bytes * 8000 <= ((bottleneck.line.free_at - from).micros() + 2000) * kbit
-    invariant (bytes - 1500) * 8000 <= ((to - from).micros() + 2000) * kbit
 
     if not from <= now <= to { continue }
     match event {

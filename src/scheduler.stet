@@ -108,6 +108,7 @@ proof fn fattest_holds_its_share(flows: Map<Text, Flow>, most_held: Int, memory:
   require flows.values().sum(flow => flow.held) > memory
   claim most_held > memory / flows.size
 
+  // The total is at most the fattest flow's bytes times the number of flows.
   sum_bounds(flows.values(), flow => flow.held, 0, most_held)
 }
 
@@ -218,8 +219,9 @@ pub fn Scheduler.step(edit self, now: MonotonicTime) -> Step {
     lightest(@flows) else return :idle
   }
 
-  // This is why the step is fair: every waiting flow has just gained the same, a turn or nothing.
   spec granted = @flows[name].credit - (old @flows)[name].credit
+
+  // This is why the step is fair: every waiting flow has just gained the same, a turn or nothing.
   prove every other, was in old @flows {
     gained = @flows[other].credit - was.credit
     gained <= granted and if was.held > 0 { gained == granted }
