@@ -2,7 +2,6 @@
 import ./codel { RoundTrip, tuning_for }
 import ./counts { Counts }
 import ./delays { Delays, Waits }
-import ./flow { Flow }
 import ./line { Line, Speed, crossing_time }
 import ./packet { Datagram, Memory, Packet }
 import ./pairs { Seat }
@@ -38,7 +37,9 @@ pub fn Bottleneck.new(speed: Speed, memory: Memory, round_trip: RoundTrip) -> Bo
 pub fn Bottleneck.open(edit self, name: Str) {
   // A new pair starts with nothing, whoever had its name before.
   claim if not (old @scheduler).flows.has(name) {
-    identical(@scheduler.flows[name], Flow()) and not @delays.has(name)
+    @scheduler.flows[name].counts == Counts {}
+      and @scheduler.flows[name].credit == 0
+      and not @delays.has(name)
   }
 
   @scheduler.open(name)
@@ -102,6 +103,7 @@ pub fn Bottleneck.depart(edit self, now: MonotonicTime) -> Departure? {
   }
 
   // That packet is the one that the scheduler chose.
+  claim before Scheduler.step(_, at) { at == now }
   claim if result is some(departure) {
     last Scheduler.step returned :sent(chosen) and chosen == departure
   }
@@ -128,7 +130,13 @@ pub fn Bottleneck.depart(edit self, now: MonotonicTime) -> Departure? {
 }
 
 // Corrects the counts when the system won't send a packet that `depart` has just returned.
-pub fn Bottleneck.count_unsent(edit self, name: Str) { @scheduler.count_unsent(name) }
+pub fn Bottleneck.count_unsent(edit self, name: Str) {
+  claim (old @scheduler).flows.get(name) is some(was)
+    and @scheduler.flows[name].counts.delivered == was.counts.delivered - 1
+    and @scheduler.flows[name].counts.undeliverable == was.counts.undeliverable + 1
+
+  @scheduler.count_unsent(name)
+}
 
 // When to call `depart` again, or none if nothing is waiting.
 pub fn Bottleneck.next_departure_at(self) -> MonotonicTime? {

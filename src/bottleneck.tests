@@ -1,4 +1,5 @@
 import ./fixtures { start }
+import ./flow { Flow }
 import ./packet { Cost, header_size }
 
 fn bottleneck_of(names: [Str], speed: Speed = 1000, memory: Memory = 1 << 20) -> Bottleneck {

@@ -83,12 +83,12 @@ pub fn Flow.serve(edit self, tuning: Tuning, now: MonotonicTime) -> Packet? {
     result is not none
   }
 
-  // A flow that's still backed up when a drop is due does lose the packet.
+  // A flow that's backed up always has a drop coming, and loses the packet once that's due.
   claim if (old self).is_past_burst(tuning)
       and now - (old self).queue()[0].arrived_at >= tuning.target
-      and @held > 1500
-      and (old @codel.next_drop_at) is some(due_at) {
-    (result is none) == (now >= due_at)
+      and @held > 1500 {
+    @codel.next_drop_at is not none
+      and (result is none) == ((old @codel.next_drop_at) is some(due_at) and now >= due_at)
   } else {
     result is not none
   }
@@ -132,6 +132,7 @@ pub fn Flow.start_round(edit self) {
   require @weight() is none
   claim @credit == turn_size + if @held == 0 { 0 } else { old @credit }
   claim @sent_lately() == old @sent_this_round
+  claim @codel == old @codel
 
   @credit = turn_size + if @waiting.is_empty() { 0 } else { @credit }
   @sent_last_round = @sent_this_round

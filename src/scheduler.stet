@@ -71,8 +71,11 @@ pub fn Scheduler.add(edit self, name: Str, take packet: Packet) {
 
   // A flow with no more than one full packet waiting is clear, so this may begin a burst.
   claim every other, flow in old @flows {
-    is_clear = other == name and flow.held <= 1500
-    @flows[other].codel.clear_at == if is_clear { packet.arrived_at } else { flow.codel.clear_at }
+    if other == name and flow.held <= 1500 {
+      @flows[other].codel.clear_at == packet.arrived_at
+    } else {
+      @flows[other].codel == flow.codel
+    }
   }
 
   edit flow = open_flow(edit @flows, name)
@@ -219,9 +222,10 @@ pub fn Scheduler.step(edit self, now: MonotonicTime) -> Step {
     lightest(@flows) else return :idle
   }
 
+  // This is a turn or nothing.
   spec granted = @flows[name].credit - (old @flows)[name].credit
 
-  // This is why the step is fair: every waiting flow has just gained the same, a turn or nothing.
+  // This is why the step is fair: every waiting flow has just gained the same.
   prove every other, was in old @flows {
     gained = @flows[other].credit - was.credit
     gained <= granted and if was.held > 0 { gained == granted }
