@@ -14,8 +14,8 @@
 - **How long is "an instant"?** A pause never makes a flow light unless two rounds end during it. On
   a busy line that takes the others' turns. But while the whole line is idle, a round ends whenever
   the relay wakes: once a second, and after any datagram that leaves the line idle, even a
-  stranger's. So who goes first after a short idle spell depends on when the relay woke. Nobody gains
-  a turn on anyone by that, since each such round leaves every pair with the same one turn.
+  stranger's. So who goes first after a short idle spell depends on when the relay woke. Nobody
+  gains a turn on anyone by that, since each such round leaves every pair with the same one turn.
 - **What would a plain queue have been sent?** We assume the same packets at the same times. A
   download that slows down when it loses packets would really have pushed a plain queue harder, so
   the comparison is kind to the plain queue.
@@ -42,8 +42,8 @@
 - A new pair gets its first turn when the round that's in progress ends.
 - A packet is late once it has waited 5 ms, or the time for one and a half full packets if that's
   longer. Early drops begin an interval after a flow's first burst has left, if it's still late.
-- A flow that backs up again within 16 intervals of a drop still keeps its burst. Its drops then come
-  as often as they did at half its earlier count.
+- A flow that backs up again within 16 intervals of a drop still keeps its burst. Its drops then
+  come as often as they did at half its earlier count.
 - Nothing is dropped early unless more than 1,500 bytes of its flow are waiting behind it.
 - When memory overflows, the pair that holds the most loses its oldest packets.
 - When either caller leaves or is silent for a minute, the pair ends and its waiting packets are

@@ -59,29 +59,69 @@ columns say what one first-in, first-out queue with the same speed and memory wo
 
 ## What's proved
 
-- A packet joins the back of its pair's queue, and packets only leave from the front.
-- For each pair, the packets received equal those delivered, dropped and waiting.
-- A packet is released exactly when the line is free and one is waiting. The line is then busy for
-  as long as that packet takes, less up to 2 ms that makes up for a late timer.
+**Order and counts**
+- A payload that isn't too large is queued once, unchanged, for its sender's partner. It joins the
+  back of its pair's queue, and packets only leave from the front. One that leaves is sent as it is,
+  to whoever has that partner's seat, and is counted as unsent if the system refuses it.
+- In every row of the report, the packets received equal those delivered, dropped and waiting. Early
+  drops and drops for room each go in their own count.
+- An ended pair's counts go to the total. A queue that's opened again has no counts and no delays.
+
+These are proved a stage at a time. That the stages add up to what callers see is only tested, as is
+closing a pair's queue whenever the pair ends.
+
+**The line and the turns**
+- The queues get `--kbit`, `--memory` and `--round-trip` just as they were given.
+- Whenever the loop asks, a packet is released exactly if the line is free and one is waiting. In
+  any stretch of time, that's no more than the line carries in that time and 2 ms, plus one packet.
+  That the loop asks on time is only tested.
 - A pair with credit for its next packet is never passed over for one that has lately sent more,
   counting the packet that each would send.
-- While one pair has packets waiting, no other gets 6,000 bytes ahead of it, however it pauses.
+- While one pair has packets waiting, no other gets 6,000 bytes ahead of it, however it pauses. A
+  round that ends on an idle line leaves every pair with just one turn. That leaving and joining
+  again gains nothing is only tested.
+
+**Drops**
 - The waiting packets never exceed `--memory`. None is dropped for room unless memory overflows and
   its pair holds more than an equal share.
-- A packet isn't dropped early if it came within an interval (the round trip, plus the time for two
-  full packets) of its pair's queue being clear. After the nth drop, the next is due that
-  interval / √n later.
-- A caller's partner is someone else who joined under the same name, and no newcomer takes a seat.
-- No index or sum in the relay's own code can fail, apart from 64-bit counts of packets. A few
-  assumptions, such as that each pair has a queue, are checked as it runs.
+- A burst is all that a pair sends within an interval (the round trip, plus the time for two full
+  packets), beginning when it has 1,500 bytes or less waiting. None of it is dropped early or for
+  room, whatever the pair lost before and whatever the others do, as long as the pair's queue fits
+  in the free memory or in an equal share.
+- A flow that's backed up past its burst is given a time for its first drop, and loses a packet at
+  its next turn after that time unless it has cleared. After the nth drop, the next is due an
+  interval / √n later. That's proved a packet at a time. The rate over a whole run is only tested.
+
+**Callers**
+- A caller's partner is someone else who joined under the same name. No newcomer takes a seat, and
+  ending a pair frees just its own two. A free caller is only refused a seat if two others have that
+  name, or a limit on pairs is reached.
+- Callers are sent nothing but queued packets, the protocol's fixed words and their own tickets.
+- Joining and leaving wait for the check of a ticket, and the report for the check of a token. That
+  those checks refuse a wrong one is only tested.
+
+No index or sum in the relay's own code can fail, apart from 64-bit counts of packets. The proofs
+about whole runs are in src/pacing.stet, src/fairness.stet and src/bursts.stet.
+
+## What's checked as it runs
+
+That each pair has a queue, that a packet's recipient is still seated, and that callers have IP
+addresses. The relay stops if one of those is false.
 
 ## What's only tested
 
-- That a whole burst survives, that a standing queue does start to lose packets, and that a sender
-  like TCP then keeps the line busy with a short queue.
-- That a call beside a download waits for one packet at most.
-- The protocol, tickets, limits and timeouts, and the loop that moves datagrams between the socket
-  and the queues.
-- Which column a packet is counted in, the totals, the delays and the plain queue's figures.
+- That the report agrees with what callers sent and their partners got. src/traffic.tests plays
+  drawn traffic through the real main, with both directions, every kind of drop, and pairs that end
+  and join again.
+- The delays and the plain queue's figures, which src/delays.tests sets against every packet's wait,
+  and the table's layout.
+- That a sender like TCP keeps the line busy with a short queue, and how long a wait counts as late.
+- That a call beside a steady download waits for one packet at most.
+- Reading requests, which answer each gets, timeouts, the options' defaults and the exit codes.
+- That an outsider's answers don't depend on other pairs' names or packets, and that those and the
+  token stay out of the log.
 
 test/run.stet runs the built relay on real sockets, with up to its 1,024 pairs.
+
+Nothing checks how much memory the process takes, or how long a send that the system holds up may
+delay the other callers.
