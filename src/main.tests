@@ -186,6 +186,21 @@ test "--round-trip is how long a sender gets before it's dropped from" {
   })
 }
 
+test "a call that sends one picture, and goes on talking, loses nothing" {
+  with_exact_times("--kbit 512", () => {
+    call = Pair("call")
+    for number in 0..200 { call.sender.send(number) }
+    var heard = 0
+    for number in 200..500 {
+      wait(20ms)
+      call.sender.send(number, cost: 200)
+      heard += call.receiver.collect().size
+    }
+
+    expect heard + call.receiver.hear_numbers().size == 500
+  })
+}
+
 test "the attendant sees each pair's counts and delays, but only with the token" {
   with_relay(() => {
     pair("server", "reader", "download")
