@@ -42,6 +42,7 @@
 - A new pair gets its first turn when the round that's in progress ends.
 - A packet is late once it has waited 5 ms, or the time for one and a half full packets if that's
   longer. Early drops begin an interval after a flow's first burst has left, if it's still late.
+  They're held off for as long as its queue shrinks by a quarter in each packet's wait.
 - A flow that backs up again within 16 intervals of a drop still keeps its burst. Its drops then
   come as often as they did at half its earlier count.
 - Nothing is dropped early unless more than 1,500 bytes of its flow are waiting behind it.

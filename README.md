@@ -88,9 +88,10 @@ closing a pair's queue whenever the pair ends.
   packets), beginning when it has 1,500 bytes or less waiting. None of it is dropped early or for
   room, whatever the pair lost before and whatever the others do, as long as the pair's queue fits
   in the free memory or in an equal share.
-- A flow that's backed up past its burst is given a time for its first drop, and loses a packet at
-  its next turn after that time unless it has cleared. After the nth drop, the next is due an
-  interval / √n later. That's proved a packet at a time. The rate over a whole run is only tested.
+- A flow that's backed up past its burst is given a time for its first drop, unless its queue shrinks
+  by a quarter in each packet's wait. It loses a packet at its next turn after that time unless it
+  has cleared. After the nth drop, the next is due an interval / √n later. That's proved a packet at
+  a time. The rate over a whole run is only tested.
 
 **Callers**
 - A caller's partner is someone else who joined under the same name. No newcomer takes a seat, and
@@ -116,6 +117,8 @@ addresses. The relay stops if one of those is false.
 - The delays and the plain queue's figures, which src/delays.tests sets against every packet's wait,
   and the table's layout.
 - That a sender like TCP keeps the line busy with a short queue, and how long a wait counts as late.
+- That a pair which goes on evenly after a burst, in small packets and within half its share, loses
+  nothing, and that one which keeps its queue standing is soon dropped from.
 - That a call beside a steady download waits for one packet at most.
 - Reading requests, which answer each gets, timeouts, the options' defaults and the exit codes.
 - That an outsider's answers don't depend on other pairs' names or packets, and that those and the

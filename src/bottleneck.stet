@@ -74,10 +74,11 @@ pub fn Bottleneck.arrive(edit self, to: Seat, take bytes: List<u8>, now: Monoton
       and queued.to == to.side
       and queued.datagram == old bytes
       and queued.arrived_at == now
+      and (old @scheduler).flows.get(name)?.held == queued.ahead
   }
 
   datagram = Datagram.of(bytes) else return @scheduler.count_too_large(to.name)
-  packet = Packet { datagram, to: to.side, arrived_at: now }
+  packet = Packet { datagram, to: to.side, arrived_at: now, ahead: @scheduler.held_by(to.name) }
   plain_wait = @plain_queue.arrive(packet.cost(), now)
   @delays.get_or_insert(to.name, Delays {}).add_plain(plain_wait)
   @all_delays.add_plain(plain_wait)

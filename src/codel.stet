@@ -1,6 +1,7 @@
 // Decides when to drop early from a flow that keeps a standing queue. It's CoDel (RFC 8289), except
-// that the clock only starts once the flow's first burst has left. On a slow line a burst can take
-// many intervals to drain, though its sender stopped long ago.
+// that the clock only starts once the flow's first burst has left, and its queue isn't draining by
+// itself. On a slow line a burst can take many intervals to drain, and makes all that follows it
+// late, though its sender slowed down long ago.
 import ./line { Speed, crossing_time }
 import ./packet { Packet, max_cost }
 
@@ -22,6 +23,10 @@ pub fn tuning_for(speed: Speed, round_trip: RoundTrip) -> Tuning {
 // A flow that backs up again within this many intervals of a drop isn't given a fresh start.
 const intervals_remembered = 16
 
+// Whether the queue has shrunk by a quarter while this packet waited. If any shrinking would do, a
+// flow could keep a long queue for hours by sending just under its share.
+pub fn is_draining(packet: Packet, behind: Size) -> Bool { behind * 4 <= packet.ahead * 3 }
+
 pub type Codel {
   // The last time that the flow had no standing queue.
   pub readonly clear_at: MonotonicTime = MonotonicTime.distant_past(),
@@ -41,7 +46,7 @@ pub fn Codel.mark_clear(edit self, now: MonotonicTime) {
 pub fn Codel.should_drop(
   edit self,
   packet: Packet,
-  behind: Int,
+  behind: Size,
   tuning: Tuning,
   now: MonotonicTime,
 ) -> Bool {
@@ -60,13 +65,13 @@ pub fn Codel.should_drop(
       and @next_drop_at == due_at + gap_after(@drops, tuning.interval)
   }
 
-  // A flow that's backed up past its burst gets a time for its first drop, which is never put off.
-  // Only clearing calls it off.
+  // A flow that's backed up past its burst, and isn't draining, gets a time for its first drop.
+  // That's never put off, and only clearing calls it off.
   claim if now - packet.arrived_at < tuning.target or behind <= 1500 {
     @clear_at == now and @next_drop_at is none
   } else if not result {
     is_past_burst = packet.arrived_at - old @clear_at > tuning.interval
-    if is_past_burst and (old @next_drop_at) is none {
+    if is_past_burst and not is_draining(packet, behind) and (old @next_drop_at) is none {
       @clear_at == old @clear_at and @next_drop_at == now + tuning.interval
     } else {
       self == old self
@@ -80,6 +85,7 @@ pub fn Codel.should_drop(
 
   if packet.arrived_at - @clear_at <= tuning.interval { return false }
   due_at = @next_drop_at else {
+    if is_draining(packet, behind) { return false }
     is_relapse = now - @last_drop_at < tuning.interval * intervals_remembered
     @drops = if is_relapse { @drops / 2 } else { 0 }
     @next_drop_at = now + tuning.interval

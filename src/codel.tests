@@ -44,6 +44,14 @@ test "dropping stops when the flow clears, and resumes sooner only if it soon ba
   expect times[0] == clear_until + 205 and times[1] - times[0] == second_gap
 }
 
+test "the clock doesn't start while the queue shrinks by a quarter in each packet's wait" {
+  (behind, is_started) = each((7500, false), (7501, true))
+  var codel = clear_codel()
+  packet = Packet { ..packet_costing(100, start + 1s), ahead: 10_000 }
+  expect not codel.should_drop(packet, behind, usual, start + 9s)
+  expect (codel.next_drop_at is not none) == is_started
+}
+
 test "a slower line is given more time" {
   expect tuning_for(100_000, 100ms) == Tuning { target: 5ms, interval: 100240us }
   expect tuning_for(120, 100ms) == Tuning { target: 150ms, interval: 300ms }

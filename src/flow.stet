@@ -1,5 +1,5 @@
 // One pair's queue. Packets join it at the back, and only ever leave from the front.
-import ./codel { Codel, Tuning }
+import ./codel { Codel, Tuning, is_draining }
 import ./counts { Counts, DropReason }
 import ./packet { Packet, max_cost, max_memory }
 
@@ -83,11 +83,13 @@ pub fn Flow.serve(edit self, tuning: Tuning, now: MonotonicTime) -> Packet? {
     result is not none
   }
 
-  // A flow that's backed up always has a drop coming, and loses the packet once that's due.
+  // A flow that's backed up has a drop coming, unless it has been draining ever since its burst.
+  // It loses the packet once that's due.
   claim if (old self).is_past_burst(tuning)
       and now - (old self).queue()[0].arrived_at >= tuning.target
       and @held > 1500 {
-    @codel.next_drop_at is not none
+    (@codel.next_drop_at is none)
+        == ((old @codel.next_drop_at) is none and is_draining((old self).queue()[0], @held))
       and (result is none) == ((old @codel.next_drop_at) is some(due_at) and now >= due_at)
   } else {
     result is not none

@@ -15,7 +15,12 @@ pub type Memory = Int where max_cost <= it <= max_memory, "has to be from 1500 t
 
 pub type Datagram = List<u8> where it.size <= max_datagram_size
 
-pub data Packet { datagram: Datagram, to: Side, arrived_at: MonotonicTime }
+pub data Packet {
+  datagram: Datagram,
+  to: Side,
+  arrived_at: MonotonicTime,
+  ahead: Size,  // the bytes that its flow had waiting when it arrived
+}
 
 pub fn Packet.cost(self) -> Cost {
   claim result == @datagram.size + 20 + 8

@@ -29,6 +29,8 @@ fn open_flow(flows: Map<Text, Flow>, name: Str) -> edit Flow {
   flows.get(name) else panic("a pair's flow is open for as long as the pair lasts")
 }
 
+pub fn Scheduler.held_by(self, name: Str) -> Size { open_flow(@flows, name).held }
+
 // Drops whatever the flow has waiting, and returns its final counts.
 pub fn Scheduler.close(edit self, name: Str) -> Counts {
   claim (old @flows).get(name) is some(open)
