@@ -121,6 +121,41 @@ test "packets leave in order at the line's speed, and a light flow passes a heav
   })
 }
 
+test "a call that had the line to itself goes ahead of downloads that start together" {
+  with_exact_times("--kbit 512", () => {
+    call = Pair("call")
+    downloads = List.filled_by(4, number => Pair("download-{number}"))
+    for number in 0..40 {
+      call.sender.send(number, cost: 200)
+      wait(20ms)
+      if number == 20 {
+        for download in downloads { download.sender.send(0) }
+      }
+    }
+
+    // One full packet takes 23.4 ms.
+    expect call.receiver.hear_numbers().size == 40
+    worst_ms = reported("call", "worst-ms").to_float() else panic("that isn't a delay")
+    expect worst_ms < 23.5
+  })
+}
+
+test "a download can't pass for light by pausing for an instant and waking the relay" {
+  with_exact_times("--kbit 12", () => {
+    (download, page) = (Pair("download"), Pair("page"))
+    download.sender.send(1)
+
+    // The line is idle for a hundredth of the time that the packet took.
+    wait(1010ms)
+    for _ in 0..2 { download.sender.say("nonsense") }
+    page.sender.send(1, cost: 100)
+    page.sender.send(2, cost: 1400)
+    download.sender.send(2)
+    wait(500ms)
+    expect page.receiver.collect().size == 2 and download.receiver.collect().size == 1
+  })
+}
+
 test "the relay wakes often enough to keep a fast line busy" {
   with_exact_times("--kbit 120000", () => {
     download = Pair("download")
