@@ -96,6 +96,9 @@ pub fn Bottleneck.depart(edit self, now: MonotonicTime) -> Departure? {
     none => old @line.free_at
   }
 
+  // Anyone can wake the relay, so that changes nothing by itself.
+  claim if result is none { identical(self, old self) }
+
   // A pair's count of deliveries goes up exactly when one of its packets is returned.
   claim every name, was in (old @scheduler).flows {
     @scheduler.flows.get(name) is some(flow)

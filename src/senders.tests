@@ -3,6 +3,7 @@
 import ./bottleneck { Bottleneck }
 import ./fixtures { start }
 import ./flow { Flow }
+import ./packet { Cost }
 import ./pairs { Seat }
 
 type Kbit = Int where 32 <= it <= 4000
@@ -47,6 +48,17 @@ fn Trial.wait(edit self, time: Duration) {
   @now = ends_at
 }
 
+// Waits until the line is idle, and returns who sent each packet.
+fn Trial.drain(edit self) -> List<Text> {
+  var senders = List<Text>()
+  while @bottleneck.next_departure_at() is not none {
+    senders.push(@bottleneck.depart(@now)?.name else panic("a packet was due"))
+    @now = max(@now, @bottleneck.line.free_at)
+  }
+
+  senders
+}
+
 type FewDownloads = Int where 0 <= it <= 5
 type PercentOfShare = Int where 1 <= it <= 50
 
@@ -85,4 +97,53 @@ test "after one burst, a pair that keeps its queue standing is soon dropped from
   }
 
   expect trial.flow().counts.dropped_early > 0
+}
+
+type SomeDownloads = Int where 2 <= it <= 20
+
+test "a call within half its share waits for one packet at most, whenever downloads start" (
+  kbit: Kbit,
+  downloads: SomeDownloads,
+  cost: SmallCost,
+  percent: PercentOfShare,
+  sent_alone: u8,
+) {
+  var trial = Trial(kbit)
+  for number in 0..Int(sent_alone) + 20 {
+    trial.send(cost)
+    trial.wait(trial.time_for(cost) * (downloads + 1) * 100 / percent)
+    if number == sent_alone { trial.start_downloads(downloads) }
+  }
+
+  trial.wait(trial.time_for(1500))
+  expect trial.flow().counts.delivered == trial.flow().counts.received
+  expect trial.bottleneck.delays["ours"].actual.worst <= trial.time_for(1500)
+}
+
+// Our pair sends alone, pauses while the relay wakes, and then races a rival. Returns who sent each
+// packet of the race.
+fn race_after(take trial: Trial, alone: [Cost], pause: Duration, wakes: u8) -> List<Text> {
+  trial.bottleneck.open("rival")
+  for cost in [1500] + alone { trial.send(cost) }
+  _ = trial.drain()
+  trial.wait(pause)
+  for _ in 0..wakes { expect trial.bottleneck.depart(trial.now) is none }
+  for _ in 0..6 {
+    for name in ["ours", "rival"] { trial.send(500, name) }
+  }
+
+  trial.drain()
+}
+
+type PercentOfPacket = Int where 0 <= it < 100
+
+test "a pause that's shorter than a full packet changes nobody's turns" (
+  kbit: Kbit,
+  alone: List<Cost>,
+  percent: PercentOfPacket,
+  wakes: u8,
+) {
+  trial = Trial(kbit)
+  pause = trial.time_for(1500) * percent / 100
+  expect race_after(trial, alone, pause, wakes) == race_after(trial, alone, pause: 0s, wakes: 0)
 }
