@@ -12,10 +12,8 @@
   else in an equal share of the memory. One that overflows the memory while it holds the most loses
   packets, though it would have fitted alone.
 - **How long is "an instant"?** A pause never makes a flow light unless two rounds end during it. On
-  a busy line that takes the others' turns. But while the whole line is idle, a round ends whenever
-  the relay wakes: once a second, and after any datagram that leaves the line idle, even a
-  stranger's. So who goes first after a short idle spell depends on when the relay woke. Nobody
-  gains a turn on anyone by that, since each such round leaves every pair with the same one turn.
+  a busy line that takes the others' turns. On an idle line, a round ends whenever the unused time
+  adds up to a full packet's (23 ms at 512 kbit/s), as if a download had taken that turn.
 - **What would a plain queue have been sent?** We assume the same packets at the same times. A
   download that slows down when it loses packets would really have pushed a plain queue harder, so
   the comparison is kind to the plain queue.
@@ -36,9 +34,8 @@
   With the tiniest packets, the process takes about five times `--memory`.
 - Each pair is granted 1,500 bytes a round, and can't save up its turns. A call that needs more than
   an equal share of the line is treated like any heavy flow.
-- Within a round, the pair that has sent least in this round and the last goes first. That's counted
-  in rounds and not in time, so a call that had the line to itself can look heavy, and wait for one
-  turn of each download that then starts.
+- Within a round, the pair that has sent least in this round and the last goes first. So a call that
+  has been using about a third of the line or more can wait for one turn of each new download.
 - A new pair gets its first turn when the round that's in progress ends.
 - A packet is late once it has waited 5 ms, or the time for one and a half full packets if that's
   longer. Early drops begin an interval after a flow's first burst has left, if it's still late.

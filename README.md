@@ -77,9 +77,11 @@ closing a pair's queue whenever the pair ends.
   That the loop asks on time is only tested.
 - A pair with credit for its next packet is never passed over for one that has lately sent more,
   counting the packet that each would send.
-- While one pair has packets waiting, no other gets 6,000 bytes ahead of it, however it pauses. A
-  round that ends on an idle line leaves every pair with just one turn. That leaving and joining
-  again gains nothing is only tested.
+- While one pair has packets waiting, no other gets 6,000 bytes ahead of it, however it pauses. That
+  leaving and joining again gains nothing is only tested.
+- Asking for a packet when none is due changes nothing. An arrival gives nobody credit and makes
+  nobody lighter, unless a full packet's worth of idle time has added up. A round that ends then
+  leaves every pair with just one turn. Adding up the idle time is only tested.
 
 **Drops**
 - The waiting packets never exceed `--memory`. None is dropped for room unless memory overflows and
@@ -119,7 +121,8 @@ addresses. The relay stops if one of those is false.
 - That a sender like TCP keeps the line busy with a short queue, and how long a wait counts as late.
 - That a pair which goes on evenly after a burst, in small packets and within half its share, loses
   nothing, and that one which keeps its queue standing is soon dropped from.
-- That a call beside a steady download waits for one packet at most.
+- That a call within half its share waits for one packet at most beside downloads of full packets,
+  whenever they start.
 - Reading requests, which answer each gets, timeouts, the options' defaults and the exit codes.
 - That an outsider's answers don't depend on other pairs' names or packets, and that those and the
   token stay out of the log.

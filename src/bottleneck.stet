@@ -2,6 +2,7 @@
 import ./codel { RoundTrip, tuning_for }
 import ./counts { Counts }
 import ./delays { Delays, Waits }
+import ./flow { turn_size }
 import ./line { Line, Speed, crossing_time }
 import ./packet { Datagram, Memory, Packet }
 import ./pairs { Seat }
@@ -12,6 +13,7 @@ pub type Bottleneck {
   pub readonly line: Line,
   pub readonly scheduler: Scheduler,
   pub readonly ended: Counts = Counts {},  // for all the pairs that are over
+  pub readonly idle_time: Duration = 0s,   // what hasn't yet been enough to end a round
 
   plain_queue: PlainQueue,
   pub readonly delays: Map<Text, Delays> = Map(),  // for each open flow that has had a packet
@@ -67,6 +69,16 @@ pub fn Bottleneck.arrive(edit self, to: Seat, take bytes: List<u8>, now: Monoton
       and flow.counts.delivered == was.counts.delivered
   }
 
+  // Nobody gains credit or looks lighter, unless the line has been idle for a full packet's time.
+  claim if old @scheduler.held > 0
+      or old @idle_time + (old @line).idle_time(now) < crossing_time(old @line.speed, 1500) {
+    every name, was in (old @scheduler).flows {
+      @scheduler.flows.get(name) is some(flow)
+        and flow.credit == was.credit
+        and flow.sent_lately() == was.sent_lately()
+    }
+  }
+
   // If it isn't too large, it's queued just as it came.
   claim Scheduler.add.calls.size == if (old bytes).size <= 1472 { 1 } else { 0 }
   claim before Scheduler.add(_, name, queued) {
@@ -78,11 +90,30 @@ pub fn Bottleneck.arrive(edit self, to: Seat, take bytes: List<u8>, now: Monoton
   }
 
   datagram = Datagram.of(bytes) else return @scheduler.count_too_large(to.name)
+  if @scheduler.held == 0 { @end_idle_rounds(now) }
   packet = Packet { datagram, to: to.side, arrived_at: now, ahead: @scheduler.held_by(to.name) }
   plain_wait = @plain_queue.arrive(packet.cost(), now)
   @delays.get_or_insert(to.name, Delays {}).add_plain(plain_wait)
   @all_delays.add_plain(plain_wait)
   @scheduler.add(to.name, packet)
+}
+
+// Idle time counts as if a download had used it, so a round ends for each turn's worth. Otherwise a
+// call that had the line to itself would look heavy.
+fn Bottleneck.end_idle_rounds(edit self, now: MonotonicTime) {
+  require @scheduler.held == 0
+  claim if old @idle_time + (old @line).idle_time(now) < crossing_time(old @line.speed, 1500) {
+    identical(@scheduler, old @scheduler)
+  }
+
+  turn = crossing_time(@line.speed, turn_size)
+
+  // Flows only remember two rounds.
+  @idle_time = min(@idle_time + @line.idle_time(now), turn * 2)
+  while @idle_time >= turn {
+    @idle_time -= turn
+    @scheduler.end_idle_round()
+  }
 }
 
 // Takes the packet that should be sent now, if there is one.
@@ -119,6 +150,13 @@ pub fn Bottleneck.depart(edit self, now: MonotonicTime) -> Departure? {
 
   if not @line.is_free(now) { return none }
   loop {
+    invariant @scheduler.held > 0 or identical(@scheduler, old @scheduler)
+    invariant every name, was in (old @scheduler).flows {
+      @scheduler.flows.get(name) is some(flow)
+        and flow.counts.delivered == was.counts.delivered
+        and flow.counts.received == was.counts.received
+    }
+
     match @scheduler.step(now) {
       :sent(departure) => {
         @line.carry(departure.packet.cost(), now)

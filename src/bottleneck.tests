@@ -51,26 +51,28 @@ fn Bottleneck.drain(edit self, from: MonotonicTime) -> Text {
   order
 }
 
-test "an idle line forgets who was heavy once the relay has woken twice" {
-  (wakes, order) = each((0, "dv"), (1, "dv"), (2, "vd"), (1000, "vd"))
+test "an idle line forgets who was heavy after the time for two full packets" {
+  // The line makes up 2 ms, and a full packet takes 12 ms.
+  (pause, order) = each((0ms, "dv"), (14ms, "dv"), (25999us, "dv"), (26ms, "vd"), (1h, "vd"))
   var bottleneck = bottleneck_of(["d", "v"])
   bottleneck.offer("v", 200, start, count: 7)
   expect bottleneck.drain(start) == "vvvvvvv"
-  for _ in 0..wakes { expect bottleneck.depart(start + 1s) is none }
-  bottleneck.offer("d", 1500, start + 1s)
-  bottleneck.offer("v", 200, start + 1s)
-  expect bottleneck.drain(start + 1s) == order
+  now = bottleneck.line.free_at + pause
+  for _ in 0..each(0, 1, 2, 1000) { expect bottleneck.depart(now) is none }
+  bottleneck.offer("d", 1500, now)
+  bottleneck.offer("v", 200, now)
+  expect bottleneck.drain(now) == order
 }
 
-test "waking the relay earns a pausing flow no turns, and does nothing while the line is busy" {
+test "waking the relay earns a pausing flow no turns, whether the line is busy or idle" {
   // The first packet is on the line for 10 ms.
-  (pause, order) = each((9ms, "spspspsp"), (10ms, "pspspsps"))
+  pause = each(9ms, 10ms, 23ms)
   var bottleneck = bottleneck_of(["p", "s"])
   bottleneck.offer("p", 1500, start)
   expect bottleneck.drain(start) == "p"
   for _ in 0..1000 { expect bottleneck.depart(start + pause) is none }
   for name in ["p", "s"] { bottleneck.offer(name, 1500, start + pause, count: 4) }
-  expect bottleneck.drain(start + pause) == order
+  expect bottleneck.drain(start + pause) == "spspspsp"
 }
 
 test "a packet that's too large, or that the system won't send, is counted as dropped" {

@@ -7,6 +7,7 @@ import ./scheduler { Scheduler }
 pub type Event =
   | arrival(Text, Packet)
   | turn(MonotonicTime)
+  | idle_round
   | opening(Text)
   | closing(Text)
   | too_large(Text)
@@ -30,6 +31,7 @@ pub fn lead(edit scheduler: Scheduler, events: [Event], rival: Str, steady: Str)
     if scheduler.flows[steady].held == 0 { break }
     match event {
       :arrival(name, packet) => scheduler.add(name, packet)
+      :idle_round => if scheduler.held == 0 { scheduler.end_idle_round() }
       :too_large(name) => scheduler.count_too_large(name)
       :unsent(name) => scheduler.count_unsent(name)
       :tidying => scheduler.release_spare_memory()

@@ -24,6 +24,9 @@ pub fn crossing_time(speed: Speed, cost: Cost) -> Duration {
 
 pub fn Line.is_free(self, now: MonotonicTime) -> Bool { now >= @free_at }
 
+// How long the line has had nothing to carry, less the time that it will make up.
+pub fn Line.idle_time(self, now: MonotonicTime) -> Duration { max(now - catch_up - @free_at, 0s) }
+
 // Puts a packet on the line, behind any that's there.
 pub fn Line.carry(edit self, cost: Cost, now: MonotonicTime) {
   @free_at = max(@free_at, now - catch_up) + crossing_time(@speed, cost)

@@ -60,8 +60,10 @@ pub fn Scheduler.add(edit self, name: Str, take packet: Packet) {
       and counts.undeliverable == flow.counts.undeliverable
   }
 
-  // Arriving earns no credit, even after a pause.
-  claim every other, flow in old @flows { @flows[other].credit == flow.credit }
+  // Arriving earns no credit and makes no flow lighter, even after a pause.
+  claim every other, flow in old @flows {
+    @flows[other].credit == flow.credit and @flows[other].sent_lately() == flow.sent_lately()
+  }
 
   // A flow loses nothing unless memory overflows, and it holds more than an equal share of it.
   claim every other, flow in old @flows {
@@ -148,6 +150,22 @@ pub fn Scheduler.release_spare_memory(edit self) {
   for _, edit flow in @flows { flow.release_spare_memory() }
 }
 
+// Ends a round while nothing is waiting, so that an idle line forgets who was heavy.
+pub fn Scheduler.end_idle_round(edit self) {
+  require @held == 0
+
+  // Every flow is left with just one turn.
+  claim every name, flow in old @flows {
+    @flows.has(name)
+      and @flows[name].credit == 1500
+      and @flows[name].sent_lately() == flow.sent_this_round
+      and @flows[name].counts == flow.counts
+      and @flows[name].codel == flow.codel
+  }
+
+  for _, edit flow in @flows { flow.start_round() }
+}
+
 pub data Departure { name: Text, packet: Packet }
 
 pub type Step = sent(Departure) | dropped | idle
@@ -156,10 +174,10 @@ pub spec fn Step.bytes_from(self, name: Str) -> Int {
   if self is :sent(departure) and departure.name == name { departure.packet.cost() } else { 0 }
 }
 
-// Gives one packet its turn. If nothing is waiting it ends the round, so that an idle line forgets
-// who was heavy.
+// Gives one packet its turn.
 pub fn Scheduler.step(edit self, now: MonotonicTime) -> Step {
   claim (result is :idle) == (old @held == 0)
+  claim if result is :idle { identical(self, old self) }
   claim if result is :dropped { 0 < @held < old @held }
 
   // What's sent is the oldest packet of its flow, and nothing is reordered.
@@ -201,13 +219,6 @@ pub fn Scheduler.step(edit self, now: MonotonicTime) -> Step {
     }
   }
 
-  // A round that ends while the line is idle leaves every flow with just one turn.
-  claim if result is :idle {
-    every name, flow in old @flows {
-      @flows[name].credit == 1500 and @flows[name].sent_lately() == flow.sent_this_round
-    }
-  }
-
   // A flow loses nothing while the packet at its front is part of a burst.
   claim every name, flow in old @flows {
     if not flow.is_past_burst(@tuning) { @flows[name].counts.cut_back() == flow.counts.cut_back() }
@@ -219,9 +230,17 @@ pub fn Scheduler.step(edit self, now: MonotonicTime) -> Step {
 
   claim before Flow.serve(_, tuning, served_at) { tuning == old @tuning and served_at == now }
 
+  if @held == 0 { return :idle }
   name = lightest(@flows) else {
     for _, edit flow in @flows { flow.start_round() }
-    lightest(@flows) else return :idle
+
+    // A turn is enough for any packet.
+    prove any _, flow in @flows { flow.held > 0 }
+    prove every _, flow in @flows {
+      if flow.held > 0 { flow.weight() is not none }
+    }
+
+    lightest(@flows) else never
   }
 
   // This is a turn or nothing.
