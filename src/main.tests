@@ -1,4 +1,5 @@
 // These tests run the real main on a simulated network and clock.
+import net
 import tasks
 import server/scenarios { checkpoint, run_command, send_sigterm, udp_connect_to, wait, write_bytes }
 import ./scenes { Caller, Pair, addresses, reported, token, with_exact_times, with_options }
@@ -329,6 +330,17 @@ test "a bounced datagram doesn't stop the relay, and a broken socket ends it wit
     Udp.receive.answer_next(:closed)
     wait(2s)
     expect since.exit_codes() == [1] and since.was_logged("the callers' socket failed")
+  })
+}
+
+test "given port 0, the relay says which port callers can reach it on" {
+  settings = "ATTENDANT_TOKEN={token} --listen 127.0.0.1:0 --attendant 127.0.0.1:8090 --kbit 64"
+  scenarios.run(main, settings: settings.words().list(), () => {
+    announced = scenarios.Checkpoint {}.output().trim_prefix("relaying on 127.0.0.1:").cut(',').0
+    port = announced.to_int() else panic("no port was announced")
+    expect port != 0
+    udp_connect_to("ann", net.Port.of(port) else panic("that isn't a port"))
+    expect ask("ann", "send hello") == "alone"
   })
 }
 
