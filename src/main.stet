@@ -41,13 +41,15 @@ fn main() {
   options = cli.read<Options>("relay")
   tokens = config.token_from_env("ATTENDANT_TOKEN", "attendant")
   socket = net.listen_udp(options.listen.host, options.listen.port)
+  relay_port = LocalPort.of_socket(socket) else panic("the relay listens on an IP address")
+  relay_address = options.listen.line_with_port(relay_port)
   with Queues = Bottleneck(options.kbit, options.memory, options.round_trip) {
     has_listened = listener.serve(
       options.attendant.host,
       options.attendant.port,
       attendant.options,
       port => Console.line(
-        "relaying on {options.listen}, reporting on {options.attendant.line_with_port(port)}"
+        "relaying on {relay_address}, reporting on {options.attendant.line_with_port(port)}"
       ),
       connection => attendant.handle_connection(edit connection, tokens),
       attendant.send_goodbye,
