@@ -85,7 +85,8 @@ closing a pair's queue whenever the pair ends.
 
 **Drops**
 - The waiting packets never exceed `--memory`. None is dropped for room unless memory overflows and
-  its pair holds more than an equal share.
+  its pair holds more than an equal share. No other pair is then left with more than that one had,
+  and less than a full packet's room is left unused.
 - A burst is all that a pair sends within an interval (the round trip, plus the time for two full
   packets), beginning when it has 1,500 bytes or less waiting. None of it is dropped early or for
   room, whatever the pair lost before and whatever the others do, as long as the pair's queue fits

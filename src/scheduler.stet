@@ -73,6 +73,15 @@ pub fn Scheduler.add(edit self, name: Str, take packet: Packet) {
     }
   }
 
+  // Idle flows make that share tiny. So no flow loses anything while another is left holding more.
+  claim every other, flow in old @flows {
+    wanted = flow.held + if other == name { packet.cost() } else { 0 }
+    @flows[other].held == wanted or every _, rival in @flows { rival.held <= wanted }
+  }
+
+  // The dropping stops as soon as there's room.
+  claim @held == old @held + packet.cost() or @held > @memory - 1500
+
   // A flow with no more than one full packet waiting is clear, so this may begin a burst.
   claim every other, flow in old @flows {
     if other == name and flow.held <= 1500 {
@@ -97,6 +106,11 @@ pub fn Scheduler.add(edit self, name: Str, take packet: Packet) {
         and if offered_bytes <= @memory or was.held <= share {
           @flows[other].held == was.held and @flows[other].counts == was.counts
         }
+    }
+
+    invariant @held == offered_bytes or @held > @memory - 1500
+    invariant every other, was in offered {
+      @flows[other].held == was.held or every _, rival in @flows { rival.held <= was.held }
     }
 
     victim = fattest_name(@flows) else never

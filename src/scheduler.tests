@@ -109,6 +109,14 @@ test "when memory is full, the download makes room for the call" {
   expect scheduler.flows["v"].waiting.size == 8 and scheduler.flows["d"].waiting.size == 8
 }
 
+test "the download still makes the room when idle pairs shrink an equal share to nothing" {
+  var scheduler = scheduler_of(["v", "d"], memory: 15_000)
+  for number in 0..1000 { scheduler.open("idle-{number}") }
+  scheduler.add_many("d", 10, cost: 1500)
+  scheduler.add_many("v", 8, cost: 200)
+  expect scheduler.flows["v"].waiting.size == 8 and scheduler.flows["d"].waiting.size == 8
+}
+
 test "a large packet can push out many small ones" {
   var scheduler = scheduler_of(["small", "large"], memory: 5000)
   scheduler.add_many("small", 100, cost: 50)
