@@ -1,5 +1,6 @@
 // These tests run the real main on a simulated network and clock.
 import net
+import sim
 import tasks
 import server/scenarios { checkpoint, run_command, send_sigterm, udp_connect_to, wait, write_bytes }
 import ./scenes { Caller, Pair, addresses, reported, token, with_exact_times, with_options }
@@ -99,6 +100,16 @@ test "a pair lasts as long as both callers keep speaking" {
     wait(50s)
     expect ask("ann", "send two") == "" and hear("bo") == "data two"
     expect hear("ann", limit: 12s) == "ended" and hear("bo") == "ended"
+  })
+}
+
+test "a silent pair ends within a second after its minute" {
+  joins_after = each(0..6) * 250ms
+  with_exact_times("--kbit 12", () => {
+    wait(joins_after)
+    call = Pair("call")
+    expect call.sender.hear(59999ms) is none
+    expect call.sender.hear(1002ms) == "ended"
   })
 }
 
@@ -293,6 +304,36 @@ test "a packet that the system won't send is counted as failed, and the rest sti
     expect download.receiver.hear_numbers(limit: 3s) == [1, 3] and idle.receiver.hear() is none
     expect reported("download", "received delivered waiting failed") == "3 2 0 1"
     expect reported("(all)", "received delivered waiting failed") == "3 2 0 1"
+  })
+}
+
+// A system that holds up every full packet for a minute.
+data StallingUdp {}
+
+StallingUdp is Udp {
+  forward listen, connect, connect_public, write, write_all, send, send_public
+  forward receive, receive_now, reply_all, close
+
+  fn reply(self, socket: net.Socket, to: net.Peer, bytes: [u8]) -> Udp.reply {
+    if bytes.size == 1472 and tasks.sleep(1m) is not :woke { return :timed_out }
+    Udp.reply(socket, to, bytes)
+  }
+}
+
+fn stalling_main() -> u8 {
+  with Udp = StallingUdp {} { main() }
+}
+
+test "a send that the system holds up delays the other callers for 20 ms" {
+  sim.set_max_delay(0ms)
+  settings = "ATTENDANT_TOKEN={token} {addresses} --kbit 10000"
+  scenarios.run(stalling_main, settings: settings.words().list(), () => {
+    (download, call) = (Pair("download"), Pair("call"))
+    began_at = Clock.monotonic()
+    download.sender.send(1)
+    call.sender.say("send hello")
+    expect call.receiver.hear() == "data hello" and Clock.monotonic() - began_at == 20ms
+    expect reported("download", "delivered failed") == "0 1"
   })
 }
 

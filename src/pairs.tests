@@ -51,3 +51,10 @@ test "a pair is silent once either caller has been for a minute" {
   expect pairs.join(2, 0, "call", start + 60s) == :already_seated
   expect pairs.silent(start + 89s).is_empty() and pairs.silent(start + 90s).keys() == ["call"]
 }
+
+test "asking for another name doesn't keep a caller's old pair alive" {
+  var pairs = Pairs.new<Int>()
+  expect pairs.ask(1, "old") == :opened
+  expect pairs.join(1, 0, "new", start + 59s) fails :busy
+  expect pairs.silent(start + 60s).keys() == ["old"]
+}

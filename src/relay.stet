@@ -109,6 +109,9 @@ fn Relay.leave(edit self, caller: net.Peer) {
 }
 
 fn Relay.tidy(edit self, now: MonotonicTime) {
+  // No caller would notice if this were left out, until the machine ran out of memory.
+  claim Queues.release_spare_memory called
+
   for name in @pairs.silent(now) { @end_pair(name) }
   Queues.release_spare_memory()
 }

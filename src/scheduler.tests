@@ -1,3 +1,4 @@
+import sim
 import ./codel { tuning_for }
 import ./fixtures { packet_costing, start }
 import ./packet { Cost }
@@ -122,4 +123,14 @@ test "a large packet can push out many small ones" {
   scheduler.add_many("small", 100, cost: 50)
   scheduler.add_many("large", 1, cost: 1500)
   expect scheduler.flows["small"].counts.dropped_for_room == 30 and scheduler.held == 5000
+}
+
+test "a queue gives back its spare memory once it has drained" {
+  var scheduler = scheduler_of(["a"])
+  scheduler.add_many("a", 1000, cost: 28)
+  _ = scheduler.serve(1000)
+  with_spare_memory = sim.bytes_allocated(() => scheduler.add_many("a", 1000, cost: 28))
+  _ = scheduler.serve(1000)
+  scheduler.release_spare_memory()
+  expect sim.bytes_allocated(() => scheduler.add_many("a", 1000, cost: 28)) > with_spare_memory
 }
