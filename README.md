@@ -14,6 +14,9 @@ Set `--kbit` a little under the line's real speed, so that the queue forms here 
 modem. `--memory` is how many bytes may wait (1,000,000), and `--round-trip` is how long senders
 take to notice a loss (100ms; try 600ms on a satellite link). Nothing is saved.
 
+On Linux, set `net.core.rmem_max` to at least 1048576, so that the system has room for a burst until
+the relay reads it.
+
 ## Calling
 
 Each datagram is one message. Two callers who join with the same name become a pair.
@@ -122,13 +125,13 @@ addresses. The relay stops if one of those is false.
 - That a sender like TCP keeps the line busy with a short queue, and how long a wait counts as late.
 - That a pair which goes on evenly after a burst, in small packets and within half its share, loses
   nothing, and that one which keeps its queue standing is soon dropped from.
-- That a call within half its share waits for one packet at most beside downloads of full packets,
-  whenever they start.
+- That a call which is under way, and within half its share, waits for one packet at most when
+  downloads of full packets start beside it.
+- That a drained queue gives back its memory, and how long a held-up send delays the others.
 - Reading requests, which answer each gets, timeouts, the options' defaults and the exit codes.
 - That an outsider's answers don't depend on other pairs' names or packets, and that those and the
   token stay out of the log.
 
 test/run.stet runs the built relay on real sockets, with up to its 1,024 pairs.
 
-Nothing checks how much memory the process takes, or how long a send that the system holds up may
-delay the other callers.
+Nothing checks how much memory the process takes, or how many datagrams a second it can read.
