@@ -10,26 +10,27 @@
   whenever one of its packets leaves without being late.
 - **When has a flow stayed backed up, and not just had a burst?** What follows a burst is spared
   while the queue shrinks by a quarter in each packet's wait. A second burst that comes before the
-  flow has cleared isn't: at 512 kbit/s, two of 50 full packets a second apart lose 10. Sparing every
-  burst would let a download that sends in bursts keep its queue for good.
+  flow has cleared isn't: at 512 kbit/s, two of 50 full packets a second apart lose 10. Sparing
+  every burst would let a download that sends in bursts keep its queue for good.
 - **When does a burst fit in memory?** We take it as fitting beside what the others have waiting, or
   else in an equal share of the memory. One that overflows the memory while it holds the most loses
   packets, though it would have fitted alone.
 - **How long is "an instant"?** A pause never makes a flow light unless two rounds end during it. On
   a busy line that takes the others' turns. On an idle line, a round ends whenever the unused time
   adds up to a full packet's (23 ms at 512 kbit/s), as if a download had taken that turn.
-- **Is a call light if it needs more than an equal share?** We treat it like any heavy flow. At
-  512 kbit/s, a call of 80 kbit/s beside ten downloads waits 0.4 s and loses over a quarter of its
-  packets. A reserved rate would protect it, but the relay would have to be told which pairs get one.
+- **Is a call light if it needs more than an equal share?** We treat it like any heavy flow. At 512
+  kbit/s, a call of 80 kbit/s beside ten downloads waits 0.4 s and loses over a quarter of its
+  packets. A reserved rate would protect it, but the relay would have to be told which pairs get
+  one.
 - **What counts against the line's speed?** Only relayed packets, each with IPv4's headers. IPv6
   takes 20 bytes more, which is a tenth of a voice packet, so `--kbit` has to allow for it. Answers
   such as `paired` skip the queues and aren't limited, so a stranger's flood of requests brings a
   flood of answers. Limiting those would let the same flood keep callers from joining.
-- **Should a pair outlive its callers until its queue is empty?** It doesn't. A burst that takes over
-  a minute to drain loses its tail unless both callers keep speaking, and so does one whose sender
-  leaves. Otherwise the relay could go on sending to an address that someone else now has.
-- **Does a datagram that the system loses have to be counted?** The relay never sees it, so it isn't.
-  That happens when the socket's buffer overflows, and it can cost any caller packets.
+- **Should a pair outlive its callers until its queue is empty?** It doesn't. A burst that takes
+  over a minute to drain loses its tail unless both callers keep speaking, and so does one whose
+  sender leaves. Otherwise the relay could go on sending to an address that someone else now has.
+- **Does a datagram that the system loses have to be counted?** The relay never sees it, so it
+  isn't. That happens when the socket's buffer overflows, and it can cost any caller packets.
 - **What would a plain queue have been sent?** We assume the same packets at the same times. A
   download that slows down when it loses packets would really have pushed a plain queue harder, so
   the comparison is kind to the plain queue.

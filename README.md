@@ -94,10 +94,10 @@ closing a pair's queue whenever the pair ends.
   packets), beginning when it has 1,500 bytes or less waiting. None of it is dropped early or for
   room, whatever the pair lost before and whatever the others do, as long as the pair's queue fits
   in the free memory or in an equal share.
-- A flow that's backed up past its burst is given a time for its first drop, unless its queue shrinks
-  by a quarter in each packet's wait. It loses a packet at its next turn after that time unless it
-  has cleared. After the nth drop, the next is due an interval / √n later. That's proved a packet at
-  a time. The rate over a whole run is only tested.
+- A flow that's backed up past its burst is given a time for its first drop, unless its queue
+  shrinks by a quarter in each packet's wait. It loses a packet at its next turn after that time
+  unless it has cleared. After the nth drop, the next is due an interval / √n later. That's proved a
+  packet at a time. The rate over a whole run is only tested.
 
 **Callers**
 - A caller's partner is someone else who joined under the same name. No newcomer takes a seat, and

@@ -71,7 +71,7 @@ pub fn Codel.should_drop(
     @clear_at == now and @next_drop_at is none
   } else if not result {
     is_past_burst = packet.arrived_at - old @clear_at > tuning.interval
-    if is_past_burst and not is_draining(packet, behind) and (old @next_drop_at) is none {
+    if is_past_burst and behind > packet.ahead * 3 / 4 and (old @next_drop_at) is none {
       @clear_at == old @clear_at and @next_drop_at == now + tuning.interval
     } else {
       self == old self
