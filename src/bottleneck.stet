@@ -7,6 +7,7 @@ import ./line { Line, Speed, crossing_time }
 import ./packet { Datagram, Memory, Packet }
 import ./pairs { Seat }
 import ./plain_queue { PlainQueue }
+import ./reservations { Refusal, Reservation }
 import ./scheduler { Departure, Scheduler }
 
 pub type Bottleneck {
@@ -25,15 +26,22 @@ pub type Bottleneck {
   // Whatever was waiting when a pair ended is counted as dropped.
   claim @ended.unsettled() == 0
 
+  // The reservations are limited by this line's speed.
+  claim @scheduler.reservations.line_speed == @line.speed
+
 pub fn Bottleneck.new(speed: Speed, memory: Memory, round_trip: RoundTrip) -> Bottleneck {
   claim result.line.speed == speed and result.scheduler.memory == memory
   claim result.scheduler.tuning.interval == round_trip + crossing_time(speed, 1500) * 2
 
   Bottleneck {
     line: Line(speed),
-    scheduler: Scheduler(memory, tuning_for(speed, round_trip)),
+    scheduler: Scheduler(speed, memory, tuning_for(speed, round_trip)),
     plain_queue: PlainQueue(speed, memory),
   }
+}
+
+pub fn Bottleneck.reserve(edit self, wanted: Reservation, now: MonotonicTime) -> Refusal? {
+  @scheduler.reserve(wanted, now)
 }
 
 pub fn Bottleneck.open(edit self, name: Str) {

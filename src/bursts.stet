@@ -43,6 +43,7 @@ pub fn play_burst(edit scheduler: Scheduler, name: Str, first: Packet, events: [
       :too_large(sender) => scheduler.count_too_large(sender)
       :unsent(sender) => scheduler.count_unsent(sender)
       :tidying => scheduler.release_spare_memory()
+      :reserving(wanted, now) => _ = scheduler.reserve(wanted, now)
       :opening(other) => scheduler.open(other)
       :closing(other) => {
         if other == name { break }

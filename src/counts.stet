@@ -11,6 +11,7 @@ pub data Counts {
   dropped_early: Int = 0,
   dropped_for_room: Int = 0,
   undeliverable: Int = 0,
+  reserved_sent: Int = 0,  // paid for from an allowance, even if the system then refused them
 }
 
 // The packets that the relay chose to drop.
@@ -34,6 +35,7 @@ pub fn Counts.plus(self, other: Counts) -> Counts {
     dropped_early: sum(@dropped_early, other.dropped_early),
     dropped_for_room: sum(@dropped_for_room, other.dropped_for_room),
     undeliverable: sum(@undeliverable, other.undeliverable),
+    reserved_sent: sum(@reserved_sent, other.reserved_sent),
   }
 }
 

@@ -1,6 +1,7 @@
 // The rule about turns, stated over any run of the scheduler. This is only here to be proved, and
 // the program doesn't call it.
 import ./packet { Packet }
+import ./reservations { Reservation }
 import ./scheduler { Scheduler }
 
 // There's a case for each way to change a scheduler.
@@ -13,9 +14,10 @@ pub type Event =
   | too_large(Text)
   | unsent(Text)
   | tidying
+  | reserving(Reservation, MonotonicTime)
 
-// Returns how many more bytes `rival` sends than `steady`, up to the time that `steady` has nothing
-// waiting or one of the two is closed.
+// Returns how many more bytes `rival` sends in turns than `steady`, up to the time that `steady`
+// has nothing waiting or one of the two is closed.
 pub fn lead(edit scheduler: Scheduler, events: [Event], rival: Str, steady: Str) -> Int {
   require scheduler.flows.has(rival) and scheduler.flows.has(steady)
 
@@ -35,6 +37,7 @@ pub fn lead(edit scheduler: Scheduler, events: [Event], rival: Str, steady: Str)
       :too_large(name) => scheduler.count_too_large(name)
       :unsent(name) => scheduler.count_unsent(name)
       :tidying => scheduler.release_spare_memory()
+      :reserving(wanted, now) => _ = scheduler.reserve(wanted, now)
       :opening(name) => scheduler.open(name)
       :closing(name) => {
         if name == rival or name == steady { break }
@@ -42,6 +45,7 @@ pub fn lead(edit scheduler: Scheduler, events: [Event], rival: Str, steady: Str)
       }
       :turn(now) => {
         :sent(departure) = scheduler.step(now) else continue
+        if departure.payment is :allowance { continue }
         if departure.name == rival { bytes += departure.packet.cost() }
         if departure.name == steady { bytes -= departure.packet.cost() }
       }

@@ -9,6 +9,9 @@ pub const turn_size = max_cost
 // What a flow may still send: one turn, and a remainder that was too small for its next packet.
 pub type Credit = Int where 0 <= it < turn_size + max_cost
 
+// What a packet's time on the line is taken from.
+pub type Payment = turn | allowance
+
 pub type Flow {
   pub readonly waiting: Deque<Packet> = Deque(),
   pub readonly held: Size = 0,  // the cost of all that's waiting
@@ -71,12 +74,12 @@ pub fn Flow.weight(self) -> Int? {
 pub fn Flow.sent_lately(self) -> Int { @sent_last_round + @sent_this_round }
 
 // Returns the oldest packet to be sent, or none if it's dropped early. A drop costs no credit.
-pub fn Flow.serve(edit self, tuning: Tuning, now: MonotonicTime) -> Packet? {
-  require @weight() is not none
+pub fn Flow.serve(edit self, payment: Payment, tuning: Tuning, now: MonotonicTime) -> Packet? {
+  require if payment is :turn { @weight() is not none } else { not @waiting.is_empty() }
   claim @queue() == (old self).queue()[1..]
   claim if result is some(packet) { packet == (old self).queue()[0] }
-  claim @credit == old @credit - (result?.cost() else 0)
-  claim @sent_lately() == (old self).sent_lately() + (result?.cost() else 0)
+  claim @credit == old @credit - if payment is :turn { result?.cost() else 0 } else { 0 }
+  claim @sent_lately() + @credit == (old self).sent_lately() + old @credit
 
   // A packet that came within an interval of the flow being clear is never dropped early.
   claim if (old self).queue()[0].arrived_at - old @codel.clear_at <= tuning.interval {
@@ -104,8 +107,14 @@ pub fn Flow.serve(edit self, tuning: Tuning, now: MonotonicTime) -> Packet? {
     return none
   }
 
-  @credit -= packet.cost()
-  @sent_this_round += packet.cost()
+  match payment {
+    :turn => {
+      @credit -= packet.cost()
+      @sent_this_round += packet.cost()
+    }
+    :allowance => @counts.reserved_sent += 1
+  }
+
   @counts.delivered += 1
   packet
 }

@@ -2,8 +2,14 @@
 // program doesn't call it.
 import ./bottleneck { Bottleneck }
 import ./pairs { Seat }
+import ./reservations { Reservation }
 
-pub type Event = arrival(Seat, List<u8>) | wake | opening(Text) | closing(Text)
+pub type Event =
+  | arrival(Seat, List<u8>)
+  | wake
+  | opening(Text)
+  | closing(Text)
+  | reserving(Reservation)
 
 // Returns how many bytes leave in the events that happen from one time to another.
 pub fn bytes_sent(
@@ -31,6 +37,7 @@ pub fn bytes_sent(
       :wake => if bottleneck.depart(now) is some(departure) { bytes += departure.packet.cost() }
       :opening(name) => bottleneck.open(name)
       :closing(name) => bottleneck.close(name)
+      :reserving(wanted) => _ = bottleneck.reserve(wanted, now)
     }
   }
 

@@ -1,6 +1,7 @@
 // The rates that the attendant has reserved. Each belongs to a name, whether or not a pair has it.
 import ./allowance { Allowance }
 import ./line { Speed }
+import ./packet { Cost }
 
 const max_reservations = 100
 
@@ -74,6 +75,12 @@ pub fn Reservations.reserve(edit self, wanted: Reservation, now: MonotonicTime) 
   if kbit > most { return :only_free(most) }
   @allowances.get_or_insert(wanted.name, Allowance(kbit, now)).change_rate(kbit, now)
   none
+}
+
+pub fn Reservations.spend(edit self, name: Str, cost: Cost, now: MonotonicTime) {
+  require @allowances.get(name)?.covers(cost, now) == true
+
+  @allowances[name].spend(cost, now)
 }
 
 // Returns the reservations in order of name.

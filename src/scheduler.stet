@@ -4,22 +4,34 @@
 // granted the same number of bytes, and the round ends when no flow has credit for its next packet.
 // Within a round the lightest flow goes first, so being light changes when a flow sends, but not
 // how much.
+//
+// A packet that its reservation's allowance covers goes before all of that, and is no part of a
+// round.
 import ./codel { Tuning }
 import ./counts { Counts }
-import ./flow { Flow }
+import ./flow { Flow, Payment }
+import ./line { Speed }
 import ./packet { Memory, Packet }
+import ./reservations { Refusal, Reservation, Reservations }
 
 // Each flow is kept under its pair's name.
 pub type Scheduler {
   pub readonly memory: Memory,
   pub readonly tuning: Tuning,
+  pub readonly reservations: Reservations,
   pub readonly flows: Map<Text, Flow> = Map(),
   pub readonly held: Size = 0,
 }
   claim @held == @flows.values().sum(flow => flow.held)
   claim @held <= @memory
 
-pub fn Scheduler.new(memory: Memory, tuning: Tuning) -> Scheduler { Scheduler { memory, tuning } }
+pub fn Scheduler.new(speed: Speed, memory: Memory, tuning: Tuning) -> Scheduler {
+  Scheduler { memory, tuning, reservations: Reservations(speed) }
+}
+
+pub fn Scheduler.reserve(edit self, wanted: Reservation, now: MonotonicTime) -> Refusal? {
+  @reservations.reserve(wanted, now)
+}
 
 pub fn Scheduler.open(edit self, name: Str) {
   if not @flows.has(name) { @flows[name] = Flow() }
@@ -180,7 +192,7 @@ pub fn Scheduler.end_idle_round(edit self) {
   for _, edit flow in @flows { flow.start_round() }
 }
 
-pub data Departure { name: Text, packet: Packet }
+pub data Departure { name: Text, packet: Packet, payment: Payment }
 
 pub type Step = sent(Departure) | dropped | idle
 
@@ -188,7 +200,28 @@ pub spec fn Step.bytes_from(self, name: Str) -> Int {
   if self is :sent(departure) and departure.name == name { departure.packet.cost() } else { 0 }
 }
 
-// Gives one packet its turn.
+pub spec fn Step.bytes_paid(self, name: Str, payment: Payment) -> Int {
+  if self is :sent(departure) and departure.payment == payment { @bytes_from(name) } else { 0 }
+}
+
+// Whether this name has a packet waiting, and an allowance that's enough for the oldest.
+pub spec fn Scheduler.is_covered(self, name: Str, now: MonotonicTime) -> Bool {
+  @flows.get(name) is some(flow)
+    and flow.queue().first() is some(next)
+    and @reservations.allowances.get(name) is some(allowance)
+    and next.cost() * 8000 <= allowance.millibits_at(now)
+}
+
+// Whether this name is covered, and no other that's covered arrived sooner. Ties go by name.
+pub spec fn Scheduler.is_first_covered(self, name: Str, now: MonotonicTime) -> Bool {
+  @is_covered(name, now) and every other, flow in @flows {
+    if @is_covered(other, now) {
+      (@flows[name].queue()[0].arrived_at, name) <= (flow.queue()[0].arrived_at, other[..])
+    }
+  }
+}
+
+// Sends or drops one packet.
 pub fn Scheduler.step(edit self, now: MonotonicTime) -> Step {
   claim (result is :idle) == (old @held == 0)
   claim if result is :idle { identical(self, old self) }
@@ -212,8 +245,23 @@ pub fn Scheduler.step(edit self, now: MonotonicTime) -> Step {
       and counts.undeliverable == flow.counts.undeliverable
   }
 
-  // No flow that has credit for its next packet is passed over for a heavier one.
+  // A covered packet is never passed over for one that isn't, or for a later one.
   claim if result is :sent(departure) {
+    match departure.payment {
+      :allowance => (old self).is_first_covered(departure.name, now)
+      :turn => every name, _ in old @flows { not (old self).is_covered(name, now) }
+    }
+  }
+
+  // It takes nothing from a turn, ends no round and makes no flow heavier.
+  claim if result is :sent(departure) and departure.payment is :allowance {
+    every name, flow in old @flows {
+      @flows[name].credit == flow.credit and @flows[name].sent_lately() == flow.sent_lately()
+    }
+  }
+
+  // In turns, no flow that has credit for its next packet is passed over for a heavier one.
+  claim if result is :sent(departure) and departure.payment is :turn {
     every name, flow in @flows {
       if name != departure.name
           and flow.queue().first() is some(next)
@@ -223,12 +271,12 @@ pub fn Scheduler.step(edit self, now: MonotonicTime) -> Step {
     }
   }
 
-  // Counting what's spent, no flow gains more credit than any flow that has a packet waiting.
+  // Counting what's spent in turns, no flow gains more credit than any that has a packet waiting.
   claim every name, flow in old @flows {
     every other, other_flow in old @flows {
       if other_flow.held > 0 {
-        @flows[name].credit + result.bytes_from(name) - flow.credit
-          <= @flows[other].credit + result.bytes_from(other) - other_flow.credit
+        @flows[name].credit + result.bytes_paid(name, :turn) - flow.credit
+          <= @flows[other].credit + result.bytes_paid(other, :turn) - other_flow.credit
       }
     }
   }
@@ -242,10 +290,12 @@ pub fn Scheduler.step(edit self, now: MonotonicTime) -> Step {
     @flows[name].codel.clear_at == flow.codel.clear_at or @flows[name].codel.clear_at == now
   }
 
-  claim before Flow.serve(_, tuning, served_at) { tuning == old @tuning and served_at == now }
+  claim before Flow.serve(_, _, tuning, served_at) { tuning == old @tuning and served_at == now }
 
   if @held == 0 { return :idle }
-  name = lightest(@flows) else {
+  covered = @first_covered(now)
+  payment: Payment = if covered is none { :turn } else { :allowance }
+  name = covered else lightest(@flows) else {
     for _, edit flow in @flows { flow.start_round() }
 
     // A turn is enough for any packet.
@@ -268,9 +318,28 @@ pub fn Scheduler.step(edit self, now: MonotonicTime) -> Step {
 
   edit flow = open_flow(edit @flows, name)
   held_before = flow.held
-  served = flow.serve(@tuning, now)
+  served = flow.serve(payment, @tuning, now)
   @held -= held_before - flow.held
-  if served is some(packet) { :sent(Departure { name, packet }) } else { :dropped }
+  packet = served else return :dropped
+  if payment is :allowance { @reservations.spend(name, packet.cost(), now) }
+  :sent(Departure { name, packet, payment })
+}
+
+// Of the flows whose allowances cover their next packets, finds the one that has waited longest.
+fn Scheduler.first_covered(self, now: MonotonicTime) -> Text? {
+  claim (result is none) == every name, _ in @flows { not @is_covered(name, now) }
+  claim if result is some(name) { @is_first_covered(name, now) }
+
+  var best: (MonotonicTime, Str)? = none
+  for name, allowance in @reservations.allowances {
+    next = @flows.get(name)?.waiting.first() else continue
+    if not allowance.covers(next.cost(), now) { continue }
+    place = (next.arrived_at, name[..])
+    if best is some(so_far) and so_far < place { continue }
+    best = place
+  }
+
+  (try best).1
 }
 
 spec fn is_lightest(flows: Map<Text, Flow>, name: Str) -> Bool {

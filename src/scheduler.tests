@@ -4,7 +4,7 @@ import ./fixtures { packet_costing, start }
 import ./packet { Cost }
 
 fn scheduler_of(names: [Str], memory: Memory = 1 << 20) -> Scheduler {
-  var scheduler = Scheduler(memory, tuning_for(1000, 100ms))
+  var scheduler = Scheduler(1000, memory, tuning_for(1000, 100ms))
   for name in names { scheduler.open(name) }
   scheduler
 }
@@ -133,4 +133,38 @@ test "a queue gives back its spare memory once it has drained" {
   _ = scheduler.serve(1000)
   scheduler.release_spare_memory()
   expect sim.bytes_allocated(() => scheduler.add_many("a", 1000, cost: 28)) > with_spare_memory
+}
+
+// Gives the name an allowance that holds this many bytes at `start`.
+fn Scheduler.allow(edit self, name: Str, bytes: Int) {
+  expect @reserve(Reservation { name, kbit: 8 }, start - bytes * 1ms) is none
+}
+
+test "a packet goes ahead of a lighter one only if its allowance covers its headers too" {
+  (bytes, order) = each((1000, "rv"), (999, "vr"))
+  var scheduler = scheduler_of(["v", "r"])
+  scheduler.add_many("v", 1, cost: 100)
+  scheduler.add_many("r", 1, cost: 1000)
+  scheduler.allow("r", bytes)
+  expect scheduler.serve(2) == order
+}
+
+test "covered packets go in the order that they arrived, with ties by name" {
+  var scheduler = scheduler_of(["b", "c", "a", "z"])
+  for name in ["b", "c", "a", "z"] {
+    scheduler.allow(name, 3000)
+    scheduler.add(name, packet_costing(500, if name == "z" { start - 1us } else { start }))
+  }
+
+  expect scheduler.serve(4) == "zabc"
+}
+
+test "what an allowance pays for leaves the turns as they would have been" {
+  var scheduler = scheduler_of(["r", "d"])
+  for name in ["r", "d"] { scheduler.add_many(name, 20, cost: 700) }
+  _ = scheduler.serve(each(0..5))
+  var unreserved = copy scheduler
+  scheduler.allow("r", 3000)
+  expect scheduler.serve(24) == "rrrr" + unreserved.serve(20)
+  expect scheduler.flows["r"].counts.reserved_sent == 4
 }
