@@ -7,7 +7,7 @@ import ./line { Line, Speed, crossing_time }
 import ./packet { Datagram, Memory, Packet }
 import ./pairs { Seat }
 import ./plain_queue { PlainQueue }
-import ./reservations { Refusal, Reservation }
+import ./reservations { Refusal, Reservation, Reservations }
 import ./scheduler { Departure, Scheduler }
 
 pub type Bottleneck {
@@ -43,6 +43,8 @@ pub fn Bottleneck.new(speed: Speed, memory: Memory, round_trip: RoundTrip) -> Bo
 pub fn Bottleneck.reserve(edit self, wanted: Reservation, now: MonotonicTime) -> Refusal? {
   @scheduler.reserve(wanted, now)
 }
+
+pub fn Bottleneck.reservations(self) -> Reservations { @scheduler.reservations }
 
 pub fn Bottleneck.open(edit self, name: Str) {
   // A new pair starts with nothing, whoever had its name before.

@@ -29,6 +29,15 @@ claim before Queues.report_rows inside attendant.handle_connection {
   auth_throttle.verify_token_text returned :valid(_)
 }
 
+// The same goes for listing the reservations, and for changing one.
+claim before Queues.reservations inside attendant.handle_connection {
+  auth_throttle.verify_token_text returned :valid(_)
+}
+
+claim before Queues.reserve inside attendant.handle_connection {
+  auth_throttle.verify_token_text returned :valid(_)
+}
+
 // The exit code is 2 for a bad option, and 1 for any other failure.
 fn main() {
   // The queues are made with the options just as they were given.

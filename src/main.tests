@@ -267,7 +267,8 @@ test "the attendant sees each pair's counts and delays, but only with the token"
       and plain - actual == 4000
 
     expect ask("stranger", "report guess\n") == "error: wrong token\n"
-    expect ask("browser", "report\n") == "error: send report TOKEN\n"
+    expect ask("browser", "report\n")
+      == "error: send report TOKEN, reserve NAME KBIT TOKEN or reservations TOKEN\n"
   })
 }
 

@@ -18,7 +18,7 @@ pub type Answer =
   | alone    // The caller has no partner, so its packet went nowhere.
   | ended    // The pair is over.
 
-fn parse_name(word: [u8]) -> Str? {
+pub fn parse_name(word: [u8]) -> Str? {
   if not 1 <= word.size <= max_name_size { return none }
   if not word.all(c => name_characters.has(c)) { return none }
   word.utf8()

@@ -22,6 +22,8 @@ pub shared port Queues = Bottleneck {
   next_departure_at,
   release_spare_memory,
   report_rows,
+  reserve,
+  reservations,
 }
 
 type Relay { socket: read net.Socket, tickets: Tickets, pairs: Pairs<net.Peer> = Pairs() }

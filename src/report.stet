@@ -1,7 +1,8 @@
-// The table that the attendant reads.
+// The table and the list of reservations that the attendant reads.
 import unicode
 import ./bottleneck { Row }
 import ./delays { Waits }
+import ./reservations { Reservations }
 
 const headings: List<Text> = [
   "pair", "received", "delivered", "waiting", "early", "no-room", "failed",
@@ -42,3 +43,8 @@ fn worst_ms(waits: Waits) -> Text {
 }
 
 fn in_ms(seconds: F64) -> Text { (seconds * 1000).to_fixed(1) }
+
+pub fn format_reservations(reserved: Reservations) -> Text {
+  lines = reserved.list().map(reservation => "{reservation.name} {reservation.kbit}\n")
+  lines.join("") + "(free) {reserved.free_kbit()}\n"
+}

@@ -85,15 +85,22 @@ pub fn Pair.new(name: Str) -> Pair {
   pair
 }
 
-pub data Report { text: Text }
-
-pub fn Report.fetch() -> Report {
+// Sends a line to the attendant's port, and returns the whole answer.
+pub fn send_line(line: Str) -> Text {
   connection = net.connect("127.0.0.1", 8090)
-  connection.add("report {token}\n".bytes)
+  connection.add("{line}\n".bytes)
   var text = ""
   while connection.next() is some(bytes) { text.add(bytes.utf8_lossy()) }
-  Report { text }
+  text
 }
+
+pub fn reserve(name: Str, kbit: Int) -> Text { send_line("reserve {name} {kbit} {token}") }
+
+pub fn listed() -> Text { send_line("reservations {token}") }
+
+pub data Report { text: Text }
+
+pub fn Report.fetch() -> Report { Report { text: send_line("report {token}") } }
 
 pub fn Report.names(self) -> List<Str> { @text.lines()[1..].map(line => line.cut(' ').0) }
 
