@@ -1,6 +1,6 @@
 import tasks
 import server/scenarios { wait }
-import ./scenes { Pair, listed, reserve, send_line, token, with_exact_times, with_options }
+import ./scenes { Pair, Report, listed, reserve, send_line, token, with_exact_times, with_options }
 
 with scenarios
 
@@ -13,6 +13,11 @@ test "rates are granted while they fit, listed by name, and ended by 0" {
     expect reserve("booth3", 45) == "error: only 44 kbit free\n"
     expect reserve("booth1", 215) == "error: only 214 kbit free\n"
     expect listed() == "booth1 170\nbooth2 170\n(free) 44\n"
+
+    shown = Report.fetch()
+    expect shown.names() == ["(all)"] and shown.text.ends_with("\n")
+    expect shown.text.words().list().last_items(2) == ["340", "0"]
+
     for _ in 0..2 { expect reserve("booth2", 0) == "ok\n" }
     expect listed() == "booth1 170\n(free) 214\n"
   })

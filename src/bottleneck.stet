@@ -7,7 +7,7 @@ import ./line { Line, Speed, crossing_time }
 import ./packet { Datagram, Memory, Packet }
 import ./pairs { Seat }
 import ./plain_queue { PlainQueue }
-import ./reservations { Refusal, Reservation, Reservations }
+import ./reservations { Rate, Refusal, Reservation, Reservations }
 import ./scheduler { Departure, Scheduler }
 
 pub type Bottleneck {
@@ -66,6 +66,7 @@ pub fn Bottleneck.close(edit self, name: Str) {
     and @ended.delivered == old @ended.delivered + flow.counts.delivered
     and @ended.dropped_early == old @ended.dropped_early + flow.counts.dropped_early
     and @ended.dropped_for_room == old @ended.dropped_for_room + flow.counts.dropped_for_room
+    and @ended.reserved_sent == old @ended.reserved_sent + flow.counts.reserved_sent
 
   @ended = @ended.plus(@scheduler.close(name))
   @delays.swap_remove(name)
@@ -199,7 +200,7 @@ pub fn Bottleneck.next_departure_at(self) -> MonotonicTime? {
 
 pub fn Bottleneck.release_spare_memory(edit self) { @scheduler.release_spare_memory() }
 
-pub data Row { name: Text, counts: Counts, waiting: Int, delays: Delays }
+pub data Row { name: Text, counts: Counts, waiting: Int, delays: Delays, reserved_kbit: Rate }
 
 // Returns a row for each open pair, and then their total with the pairs that have ended. The
 // brackets keep the last row from being mistaken for a pair.
@@ -209,10 +210,18 @@ pub fn Bottleneck.report_rows(self) -> List<Row> {
   claim result.size == @scheduler.flows.size + 1
 
   var rows = List<Row>()
-  var total = Row { name: "(all)", counts: @ended, waiting: 0, delays: @all_delays }
+  var total = Row {
+    name: "(all)",
+    counts: @ended,
+    waiting: 0,
+    delays: @all_delays,
+    reserved_kbit: @scheduler.reservations.total_kbit(),
+  }
+
   for name, flow in @scheduler.flows {
     delays = @delays.get(name) else Delays {}
-    rows.push(Row { name, counts: flow.counts, waiting: flow.waiting.size, delays })
+    reserved_kbit = @scheduler.reservations.kbit_of(name)
+    rows.push(Row { name, counts: flow.counts, waiting: flow.waiting.size, delays, reserved_kbit })
     total.counts = total.counts.plus(flow.counts)
     total.waiting += flow.waiting.size
   }

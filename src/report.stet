@@ -7,6 +7,7 @@ import ./reservations { Reservations }
 const headings: List<Text> = [
   "pair", "received", "delivered", "waiting", "early", "no-room", "failed",
   "mean-ms", "worst-ms", "plain-mean-ms", "plain-worst-ms", "plain-dropped",
+  "reserved-kbit", "reserved-sent",
 ]
 
 pub fn format(rows: [Row]) -> Text {
@@ -33,6 +34,8 @@ fn cells(row: Row) -> List<Text> {
     mean_ms(row.delays.plain),
     worst_ms(row.delays.plain),
     "{row.delays.plain_dropped}",
+    "{row.reserved_kbit}",
+    "{row.counts.reserved_sent}",
   ]
 }
 
