@@ -13,16 +13,20 @@ import ./codel { RoundTrip }
 import ./line { Speed }
 import ./packet { Memory }
 import ./relay { Queues }
+import ./reservations { Reservation }
 
 // Relays packets between paired callers, no faster than a slow line can carry them.
 // Set ATTENDANT_TOKEN to the token that the attendant will give.
-data Options is cli.Cli {
+data Options {
   listen: net.Address,            // where callers send their datagrams
-  attendant: net.Address,         // where the attendant connects, over TCP, for a report
+  attendant: net.Address,         // where the attendant connects, over TCP
   kbit: Speed,                    // the line's speed, in thousands of bits a second
   memory: Memory = 1_000_000,     // how many bytes may be waiting in all
   round_trip: RoundTrip = 100ms,  // how long senders take to notice a lost packet
+  reserve: List<cli.AnyText>,     // a rate to reserve for a name
 }
+
+Options is cli.Cli { reserve as "--reserve NAME=KBIT" }
 
 // The report is only made for a connection that has given a valid token.
 claim before Queues.report_rows inside attendant.handle_connection {
@@ -49,10 +53,11 @@ fn main() {
 
   options = cli.read<Options>("relay")
   tokens = config.token_from_env("ATTENDANT_TOKEN", "attendant")
-  socket = net.listen_udp(options.listen.host, options.listen.port)
-  relay_port = LocalPort.of_socket(socket) else panic("the relay listens on an IP address")
-  relay_address = options.listen.line_with_port(relay_port)
   with Queues = Bottleneck(options.kbit, options.memory, options.round_trip) {
+    reserve_all(options.reserve)
+    socket = net.listen_udp(options.listen.host, options.listen.port)
+    relay_port = LocalPort.of_socket(socket) else panic("the relay listens on an IP address")
+    relay_address = options.listen.line_with_port(relay_port)
     has_listened = listener.serve(
       options.attendant.host,
       options.attendant.port,
@@ -66,6 +71,24 @@ fn main() {
     )
     if not has_listened { tasks.quit(1) }
   }
+}
+
+// An error gives the option's position, since a name is a secret and has to stay out of the log.
+fn reserve_all(values: [cli.AnyText]) {
+  for index, value in values {
+    wanted = parse_reserve_option(value.text()) else fail cli.invalid(
+      "relay",
+      "--reserve number {index + 1} has to be NAME=KBIT, with a pair's name and 0 to 1000000",
+    )
+    if Queues.reserve(wanted, Clock.monotonic()) is some(refusal) {
+      fail cli.invalid("relay", "--reserve number {index + 1} is refused: {refusal}")
+    }
+  }
+}
+
+fn parse_reserve_option(value: Str) -> Reservation? {
+  (name, kbit) = value.cut('=')
+  attendant.parse_reservation(name, try kbit)
 }
 
 fn run_relay(socket: net.Socket) {

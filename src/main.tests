@@ -3,7 +3,7 @@ import net
 import sim
 import tasks
 import server/scenarios { checkpoint, run_command, send_sigterm, udp_connect_to, wait, write_bytes }
-import ./scenes { Caller, Pair, addresses, reported, token, with_exact_times, with_options }
+import ./scenes { Caller, Pair, addresses, listed, reported, token, with_exact_times, with_options }
 
 with scenarios
 
@@ -195,6 +195,37 @@ test "an option that's out of range is refused" {
     options =
       each("--kbit 0", "--kbit 1000001", "--kbit 64 --memory 1499", "--kbit 64 --round-trip 0s", "")
     expect run_command("ATTENDANT_TOKEN={token} {addresses} {options}").exit_code == 2
+  })
+}
+
+test "each --reserve acts as a request, in order" {
+  with_options("--kbit 510 --reserve a=300 --reserve a=82 --reserve b=300", () => {
+    expect listed() == "a 82\nb 300\n(free) 0\n"
+  })
+}
+
+test "--reserve takes a name that begins with a dash, and a rate of 0" {
+  with_options("--reserve -a=007 --reserve b=5 --reserve b=0 --kbit 512", () => {
+    expect listed() == "-a 7\n(free) 377\n"
+  })
+}
+
+test "a --reserve that's malformed or refused is a bad option, and its name isn't logged" {
+  (value, why) = each(
+    ("tulip=301", "is refused: only 300 kbit free"),
+    ("tulip", "has to be NAME=KBIT"),
+    ("tulip=", "has to be NAME=KBIT"),
+    ("tulip=+1", "has to be NAME=KBIT"),
+    ("tulip=1=2", "has to be NAME=KBIT"),
+    ("(tulip)=1", "has to be NAME=KBIT"),
+  )
+
+  // Another relay has the ports, so one that tried to listen first would exit with 1.
+  with_relay(() => {
+    since = checkpoint()
+    options = "--kbit 510 --reserve a=300 --reserve a=82 --reserve {value} --reserve a=0"
+    expect run_command("ATTENDANT_TOKEN={token} {addresses} {options}").exit_code == 2
+    expect since.was_logged("--reserve number 3 {why}") and not since.was_logged("tulip")
   })
 }
 
