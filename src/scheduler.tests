@@ -168,3 +168,21 @@ test "what an allowance pays for leaves the turns as they would have been" {
   expect scheduler.serve(24) == "rrrr" + unreserved.serve(20)
   expect scheduler.flows["r"].counts.reserved_sent == 4
 }
+
+test "a standing queue loses the same packets whether or not its allowance covers them all" {
+  var unreserved = scheduler_of(["a"])
+  var reserved = copy unreserved
+  expect reserved.reserve(Reservation { name: "a", kbit: 750 }, start - 1s) is none
+  for tick in 0..200 {
+    now = start + tick * 20ms
+    for _ in 0..2 {
+      reserved.add("a", packet_costing(1500, now))
+      unreserved.add("a", packet_costing(1500, now))
+    }
+
+    expect (reserved.step(now) is :dropped) == (unreserved.step(now) is :dropped)
+  }
+
+  counts = reserved.flows["a"].counts
+  expect counts.dropped_early > 10 and counts.reserved_sent == counts.delivered
+}
