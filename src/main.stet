@@ -33,14 +33,13 @@ claim before Queues.report_rows inside attendant.handle_connection {
   auth_throttle.verify_token_text returned :valid(_)
 }
 
-// The same goes for listing the reservations, and for changing one.
+// The same goes for listing the reservations.
 claim before Queues.reservations inside attendant.handle_connection {
   auth_throttle.verify_token_text returned :valid(_)
 }
 
-claim before Queues.reserve inside attendant.handle_connection {
-  auth_throttle.verify_token_text returned :valid(_)
-}
+// Only the options and the attendant change a reservation.
+claim never uses Queues.reserve except [reserve_all, attendant.handle_connection]
 
 // The exit code is 2 for a bad option, and 1 for any other failure.
 fn main() {

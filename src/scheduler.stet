@@ -332,6 +332,16 @@ fn Scheduler.first_covered(self, now: MonotonicTime) -> Text? {
 
   var best: (MonotonicTime, Str)? = none
   for name, allowance in @reservations.allowances {
+    invariant if best is some((arrived_at, leader)) {
+      @is_covered(leader, now) and @flows[leader].queue()[0].arrived_at == arrived_at
+    }
+
+    invariant every seen, flow in @flows {
+      if not _rest.has(seen) and @is_covered(seen, now) {
+        best is some(so_far) and so_far <= (flow.queue()[0].arrived_at, seen[..])
+      }
+    }
+
     next = @flows.get(name)?.waiting.first() else continue
     if not allowance.covers(next.cost(), now) { continue }
     place = (next.arrived_at, name[..])
