@@ -219,6 +219,9 @@ pub fn Bottleneck.report_rows(self) -> List<Row> {
   }
 
   for name, flow in @scheduler.flows {
+    // The total can't overflow, since each waiting packet holds some of the memory.
+    invariant total.waiting + _rest.entry_list().sum(each => each.value.held) <= @scheduler.held
+
     delays = @delays.get(name) else Delays {}
     reserved_kbit = @scheduler.reservations.kbit_of(name)
     rows.push(Row { name, counts: flow.counts, waiting: flow.waiting.size, delays, reserved_kbit })

@@ -25,11 +25,23 @@ pub type Scheduler {
   claim @held == @flows.values().sum(flow => flow.held)
   claim @held <= @memory
 
+  // A rate stands until it's reserved again. Arriving, leaving and joining touch no allowance.
+  claim every method except [reserve] {
+    every name: Text {
+      @reservations.kbit_of(name) == (old @reservations).kbit_of(name)
+    }
+  }
+
+  claim every method except [reserve, step] { identical(@reservations, old @reservations) }
+
 pub fn Scheduler.new(speed: Speed, memory: Memory, tuning: Tuning) -> Scheduler {
   Scheduler { memory, tuning, reservations: Reservations(speed) }
 }
 
 pub fn Scheduler.reserve(edit self, wanted: Reservation, now: MonotonicTime) -> Refusal? {
+  // It moves no packet, and changes nobody's turn.
+  claim identical(@flows, old @flows)
+
   @reservations.reserve(wanted, now)
 }
 
@@ -240,6 +252,8 @@ pub fn Scheduler.step(edit self, now: MonotonicTime) -> Step {
   claim every name, flow in old @flows {
     counts = @flows[name].counts
     counts.delivered == flow.counts.delivered + if result.bytes_from(name) > 0 { 1 } else { 0 }
+      and counts.reserved_sent
+        == flow.counts.reserved_sent + if result.bytes_paid(name, :allowance) > 0 { 1 } else { 0 }
       and counts.received == flow.counts.received
       and counts.dropped_for_room == flow.counts.dropped_for_room
       and counts.undeliverable == flow.counts.undeliverable
@@ -251,6 +265,19 @@ pub fn Scheduler.step(edit self, now: MonotonicTime) -> Step {
       :allowance => (old self).is_first_covered(departure.name, now)
       :turn => every name, _ in old @flows { not (old self).is_covered(name, now) }
     }
+  }
+
+  // Its own allowance pays just its cost. A drop costs no allowance, and nor does a turn.
+  claim every name, allowance in old @reservations.allowances {
+    paid = result.bytes_paid(name, :allowance)
+    @reservations.allowances.get(name) is some(left)
+      and if paid == 0 {
+        left == allowance
+      } else {
+        left.kbit == allowance.kbit
+          and left.counted_at == max(allowance.counted_at, now)
+          and left.millibits == allowance.millibits_at(now) - paid * 8000
+      }
   }
 
   // It takes nothing from a turn, ends no round and makes no flow heavier.
