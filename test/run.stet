@@ -1,6 +1,6 @@
-// Runs the built relay on real sockets and a real clock: a call beside a download, a stolen ticket,
-// and a flood from as many pairs as it allows. PROGRAM is the relay's path, and PORT is a free
-// port.
+// Runs the built relay on real sockets and a real clock: a call beside a download, a reserved one
+// beside seven, a stolen ticket, and a flood from as many pairs and reservations as it allows.
+// PROGRAM is the relay's path, and PORT is a free port.
 import error
 import exec
 import net
@@ -70,15 +70,17 @@ fn Pair.count_in_order(self, last: Int) -> Int {
   count
 }
 
-type Report { text: Text }
-
-fn Report.fetch(port: net.Port) -> Report {
+fn ask_as_attendant(port: net.Port, request: Str) -> Text {
   connection = net.connect("127.0.0.1", port)
-  connection.add("report {token}\n".bytes)
+  connection.add("{request} {token}\n".bytes)
   var text = ""
   while connection.next() is some(bytes) { text.add(bytes.utf8_lossy()) }
-  Report { text }
+  text
 }
+
+type Report { text: Text }
+
+fn Report.fetch(port: net.Port) -> Report { Report { text: ask_as_attendant(port, "report") } }
 
 fn Report.figure(self, pair: Str, heading: Str) -> F64 {
   rows = @text.lines().map(line => line.words().list())
@@ -119,6 +121,27 @@ fn call_beside_download(port: net.Port) {
 
   // The last packet has only just been put on the line.
   check(F64((downloaded - 1) * 1500 + heard * 200) <= (seconds + 0.002) * 64_000, "it was too fast")
+}
+
+fn reserved_call_beside_downloads(port: net.Port) {
+  check(ask_as_attendant(port, "reserve booth1 170") == "ok\n", "the rate wasn't reserved")
+  call = Pair("127.0.0.1", port, "booth1")
+  downloads = List.filled_by(7, number => Pair("127.0.0.1", port, "download-{number}"))
+
+  // The allowance starts empty.
+  _ = Timer.sleep(200ms)
+  (_, heard) = tasks.all(
+    () => tasks.map(downloads, download => download.stream(30, size: 1472, gap: 100ms)),
+    () => call.stream(300, size: 177, gap: 10ms),
+  )
+  report = Report.fetch(port)
+  Console.print(report.text)
+
+  check(heard == 300, "the call lost packets")
+  check(report.figure("booth1", "mean-ms") < 100, "the call was held up")
+
+  // If the machine stalls the relay, the packets that pile up can outrun the allowance.
+  check(report.figure("booth1", "reserved-sent") > 200, "the allowance didn't pay for the call")
 }
 
 fn ticket_from_another_host(port: net.Port) {
@@ -163,6 +186,15 @@ fn flood_from_every_pair(port: net.Port) {
   check(report.figure("(all)", "no-room") > 0, "memory never overflowed")
 }
 
+fn flood_with_every_reservation(port: net.Port) {
+  for number in 0..100 {
+    check(ask_as_attendant(port, "reserve pair-{number} 3") == "ok\n", "a rate wasn't reserved")
+  }
+
+  flood_from_every_pair(port)
+  check(Report.fetch(port).figure("(all)", "reserved-kbit") == 300, "a reservation was lost")
+}
+
 fn with_relay(scene: fn(net.Port) fails error.Error) {
   program = Env.get("PROGRAM") else panic("PROGRAM isn't set")
   port = settings.port("PORT") else panic("PORT isn't set")
@@ -183,6 +215,8 @@ fn with_relay(scene: fn(net.Port) fails error.Error) {
 
 fn main() {
   with_relay(call_beside_download)
+  with_relay(reserved_call_beside_downloads)
   with_relay(ticket_from_another_host)
   with_relay(flood_from_every_pair)
+  with_relay(flood_with_every_reservation)
 }
