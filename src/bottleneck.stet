@@ -29,6 +29,13 @@ pub type Bottleneck {
   // The reservations are limited by this line's speed.
   claim @scheduler.reservations.line_speed == @line.speed
 
+  // Nothing that callers do changes a rate.
+  claim every method except [reserve] {
+    every name: Text {
+      @scheduler.reservations.kbit_of(name) == (old @scheduler).reservations.kbit_of(name)
+    }
+  }
+
 pub fn Bottleneck.new(speed: Speed, memory: Memory, round_trip: RoundTrip) -> Bottleneck {
   claim result.line.speed == speed and result.scheduler.memory == memory
   claim result.scheduler.tuning.interval == round_trip + crossing_time(speed, 1500) * 2
