@@ -47,6 +47,8 @@
 - Among covered packets, the one that arrived first goes, with ties by name. It's paid for from the
   allowance alone, so it takes nothing from its pair's turn and doesn't make the pair heavier.
 - When no packet is covered, reserved pairs take turns with the rest, which costs no allowance.
+- Saved allowances are spent back to back. An unreserved call waits for all of them, which is 47 ms
+  for each 3,000 bytes at 512 kbit/s.
 - A 101st name is refused as one too many, whether or not its rate would fit. Reserving 0 is never
   refused, and a refusal changes nothing.
 - An attendant's request has one space after each word, and the rest of the line is its token. Its

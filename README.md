@@ -12,7 +12,8 @@ more and more often from a pair that stays backed up. It's a variant of FQ-CoDel
 
 Set `--kbit` a little under the line's real speed, so that the queue forms here and not in the
 modem. `--memory` is how many bytes may wait (1,000,000), and `--round-trip` is how long senders
-take to notice a loss (100ms; try 600ms on a satellite link). Nothing is saved.
+take to notice a loss (100ms; try 600ms on a satellite link). Nothing is saved, so give each
+[reservation](#reserving-a-rate) that should outlast a restart as `--reserve NAME=KBIT`.
 
 On Linux, set `net.core.rmem_max` to at least 1048576, so that the system has room for a burst until
 the relay reads it.
@@ -50,15 +51,46 @@ Send `report TOKEN` to the TCP port. The token isn't encrypted, so keep that por
 
 Here's three seconds of a call at 512 kbit/s, beside a download that ignores its losses:
 
-    pair      received  delivered  waiting  early  no-room  failed  mean-ms  worst-ms  plain-mean-ms  plain-worst-ms  plain-dropped
-    call           150        150        0      0        0       0     11.8      24.3         2216.4          4430.2              0
-    download       300        155        0    145        0       0    864.9    1186.4         2228.5          4453.6              0
-    (all)          450        305        0    145        0       0    445.3    1186.4         2224.4          4453.6              0
+    pair      received  delivered  waiting  early  no-room  failed  mean-ms  worst-ms  plain-mean-ms  plain-worst-ms  plain-dropped  reserved-kbit  reserved-sent
+    call           150        150        0      0        0       0     11.8      24.3         2216.4          4430.2              0              0              0
+    download       300        155        0    145        0       0    864.9    1186.4         2228.5          4453.6              0              0              0
+    (all)          450        305        0    145        0       0    445.3    1186.4         2224.4          4453.6              0              0              0
 
 `early`, `no-room` and `failed` are the dropped packets: from a standing queue, from full memory,
 and those that were too large, outlived their pair or were refused by the system. The `plain`
 columns say what one first-in, first-out queue with the same speed and memory would have done.
-`(all)` includes pairs that have ended.
+`reserved-kbit` is the name's reserved rate, and `reserved-sent` counts the packets that its
+allowance paid for, even if the system then refused them. `(all)` includes pairs that have ended,
+and reservations that no pair is using.
+
+## Reserving a rate
+
+A call that needs more than an equal share is treated as a download, unless its name has a reserved
+rate. Send one of these to the same TCP port:
+
+| Send | Get back |
+|-|-|
+| `reserve NAME KBIT TOKEN` | `ok`. Or else `error: too many reservations`, or `error: only N kbit free`, where N is the most that this name could have |
+| `reservations TOKEN` | A line `NAME KBIT` for each, and then `(free) N` |
+
+KBIT is for both directions together, and 0 ends the reservation. Up to 100 names can have three
+quarters of `--kbit` between them. Each `--reserve NAME=KBIT` acts as that request, in order, at the
+start, and the relay exits with 2 if one is malformed or refused. Whoever joins under the name gets
+its rate, so choose one that's hard to guess.
+
+A reservation earns an allowance of bytes at its rate, and can save up 3,000 or a tenth of a
+second's worth, whichever is more. A packet that the allowance covers goes ahead of all others. The
+pair takes its turns as well, and the others get whatever it doesn't use. If it stays backed up, it
+loses packets like any other.
+
+To work out a call's rate, add 33 bytes to each payload: 5 for `send `, and 28 for the headers.
+
+    kbit = (payload + 33) × 8 × packets a second from both callers / 1000
+
+If each caller sends 172 bytes every 20 ms, that's 205 × 8 × 100 / 1000 = 164. Reserve a little
+more, so that the allowance fills up again after packets come in a bunch:
+
+    exec 5<>/dev/tcp/127.0.0.1/9001; echo "reserve booth1 170 $ATTENDANT_TOKEN" >&5; cat <&5
 
 ## What's proved
 
@@ -78,13 +110,27 @@ closing a pair's queue whenever the pair ends.
 - Whenever the loop asks, a packet is released exactly if the line is free and one is waiting. In
   any stretch of time, that's no more than the line carries in that time and 2 ms, plus one packet.
   That the loop asks on time is only tested.
-- A pair with credit for its next packet is never passed over for one that has lately sent more,
-  counting the packet that each would send.
-- While one pair has packets waiting, no other gets 6,000 bytes ahead of it, however it pauses. That
-  leaving and joining again gains nothing is only tested.
+- In turns, a pair with credit for its next packet is never passed over for one that has lately sent
+  more in its turns, counting the packet that each would send.
+- While one pair has packets waiting, no other gets 6,000 bytes ahead of it in what's sent in turns,
+  however it pauses. That leaving and joining again gains no turns is only tested.
 - Asking for a packet when none is due changes nothing. An arrival gives nobody credit and makes
   nobody lighter, unless a full packet's worth of idle time has added up. A round that ends then
   leaves every pair with just one turn. Adding up the idle time is only tested.
+
+**Reservations**
+- A packet that's first in its queue, and covered by its allowance, is never passed over for one
+  that isn't covered or that arrived later. Ties go by name.
+- It costs its allowance just its own size, takes nothing from a turn, makes nobody heavier and is
+  counted once in `reserved-sent`. A drop costs no allowance, and nor does a turn.
+- An allowance starts empty, and grows at its rate up to its ceiling. A change of rate keeps it, cut
+  to the new ceiling.
+- In any stretch of time while its name stays reserved, a pair sends no more from its allowance than
+  its rate gives in that time, plus one full allowance, however it pauses or joins again. If the
+  rate changes in that time, the proof goes by the highest.
+- The rates never add up to more than three quarters of `--kbit`. A rate is refused only if it's for
+  a 101st name or doesn't fit, and a refusal changes nothing.
+- A rate stands until that name is reserved again, which only `--reserve` and the attendant can do.
 
 **Drops**
 - The waiting packets never exceed `--memory`. None is dropped for room unless memory overflows and
@@ -104,11 +150,11 @@ closing a pair's queue whenever the pair ends.
   ending a pair frees just its own two. A free caller is only refused a seat if two others have that
   name, or a limit on pairs is reached.
 - Callers are sent nothing but queued packets, the protocol's fixed words and their own tickets.
-- Joining and leaving wait for the check of a ticket, and the report for the check of a token. That
-  those checks refuse a wrong one is only tested.
+- Joining and leaving wait for the check of a ticket, and each of the attendant's requests for the
+  check of a token. That those checks refuse a wrong one is only tested.
 
 No index or sum in the relay's own code can fail, apart from 64-bit counts of packets. The proofs
-about whole runs are in src/pacing.stet, src/fairness.stet and src/bursts.stet.
+about whole runs are in src/pacing.stet, src/fairness.stet, src/spending.stet and src/bursts.stet.
 
 ## What's checked as it runs
 
@@ -127,11 +173,16 @@ addresses. The relay stops if one of those is false.
   nothing, and that one which keeps its queue standing is soon dropped from.
 - That a call which is under way, and within half its share, waits for one packet at most when
   downloads of full packets start beside it.
+- That a reserved call beside seven downloads loses nothing and waits 27 ms at most, and the rates
+  that reserved and unreserved downloads get. src/booths.tests plays those through the real main.
+- The list of reservations, the report's two columns for them, and that the plain queue ignores
+  them. src/ledger.tests sets drawn traffic against a plain ledger of allowances.
 - That a drained queue gives back its memory, and how long a held-up send delays the others.
-- Reading requests, which answer each gets, timeouts, the options' defaults and the exit codes.
+- Reading requests and `--reserve`, which answer each gets, timeouts, the options' defaults and the
+  exit codes.
 - That an outsider's answers don't depend on other pairs' names or packets, and that those and the
   token stay out of the log.
 
-test/run.stet runs the built relay on real sockets, with up to its 1,024 pairs.
+test/run.stet runs the built relay on real sockets, with up to its 1,024 pairs and 100 reservations.
 
 Nothing checks how much memory the process takes, or how many datagrams a second it can read.
