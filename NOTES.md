@@ -1,14 +1,16 @@
 # Notes
 
 ## Open questions about the spec
-- **Should a reserved name be kept for its booth?** Callers say nothing new, so it isn't. Whoever
-  joins first under that name gets its rate, and the booth gets `taken`. A name like `booth1` is
-  easy to guess, and one given by `--reserve` shows in the machine's list of processes.
+- **Should a speed that's too low for the reservations be allowed?** Rule 10 keeps them standing and
+  within three quarters of the line, so it's refused, and the answer gives the least speed that
+  would do. Until the attendant lowers a reservation and asks again, the relay keeps its old speed,
+  even if the real line is slower.
 
 ## Rules that must always hold
 1. My packets reach my partner, and nobody else, in the order that I sent them.
 2. Every packet of mine is counted as delivered, dropped or waiting.
-3. Packets are never relayed faster than the line, which is never left idle while they wait.
+3. Packets are never relayed faster than the line, which is never left idle while they wait. A new
+   speed holds from the next packet on.
 4. In what's sent in turns, my call goes ahead of a download. It doesn't lose packets because a
    download filled the memory.
 5. Pausing for an instant never earns a heavy flow extra turns.
@@ -20,6 +22,8 @@
    plus one full allowance, however it pauses or joins again.
 10. Reservations never add up to more than three quarters of the line's speed, and one that was
     granted stands until the attendant changes it.
+11. Setting the speed ends no pair, discards or reorders no packet, and resets no count.
+12. Only the attendant can change the speed.
 
 ## Other rules
 
@@ -28,6 +32,14 @@
 - A packet counts as its datagram plus 28 bytes of IPv4 and UDP headers, on the line, in memory and
   against an allowance. IPv6 takes 20 bytes more, so `--kbit` has to allow for that.
 - Answers such as `paired` skip the queues, and aren't limited or counted against the line.
+
+**A change of speed**
+- It acts at once on all that goes by the speed: waiting packets, what counts as late, the interval,
+  idle rounds and how much can be reserved. The packet that's on the line keeps its time.
+- Waiting packets that are part of a brief burst stay so, though a faster line's interval is shorter.
+- A backed-up flow owes as many early drops as it would have when the line is next free, and the time
+  from then to its next drop is scaled to the new interval.
+- Unused time that hasn't yet ended a round keeps its worth in bytes.
 
 **Turns**
 - Each pair is granted 1,500 bytes a round, and can't save up its turns.
@@ -41,6 +53,8 @@
 **Reservations**
 - A reservation belongs to a name, whether or not a pair has it. It acts at once, also on packets
   that are waiting.
+- Whoever joins first under a name has it, and any rate that's reserved for it. A booth that comes
+  later gets `taken`.
 - Its allowance starts empty, and grows at its rate up to 3,000 bytes or a tenth of a second's
   worth, whichever is more. A change of rate keeps it, cut to the new ceiling. Reserving 0 discards
   it.
