@@ -12,6 +12,7 @@ import ./scheduler { Departure, Scheduler }
 
 pub type Bottleneck {
   pub readonly line: Line,
+  pub readonly round_trip: RoundTrip,
   pub readonly scheduler: Scheduler,
   pub readonly ended: Counts = Counts {},  // for all the pairs that are over
   pub readonly idle_time: Duration = 0s,   // what hasn't yet been enough to end a round
@@ -42,9 +43,18 @@ pub fn Bottleneck.new(speed: Speed, memory: Memory, round_trip: RoundTrip) -> Bo
 
   Bottleneck {
     line: Line(speed),
+    round_trip,
     scheduler: Scheduler(speed, memory, tuning_for(speed, round_trip)),
     plain_queue: PlainQueue(speed, memory),
   }
+}
+
+// Sets the line's speed, or returns why it can't.
+pub fn Bottleneck.set_speed(edit self, speed: Speed) -> Refusal? {
+  if @scheduler.set_speed(speed, tuning_for(speed, @round_trip)) is some(refusal) { return refusal }
+  @line.set_speed(speed)
+  @plain_queue.set_speed(speed)
+  none
 }
 
 pub fn Bottleneck.reserve(edit self, wanted: Reservation, now: MonotonicTime) -> Refusal? {

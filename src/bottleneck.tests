@@ -41,6 +41,26 @@ test "an idle line doesn't save up for a burst" {
   expect bottleneck.next_departure_at() == start + 1h + 10ms
 }
 
+test "the packet on the line keeps its time, and the next goes by the new speed" {
+  (speed, crossing): (Speed, Duration) = each((1, 12s), (1000, 12ms), (4000, 3ms))
+  var bottleneck = bottleneck_of(["a"])
+  bottleneck.offer("a", 1500, start, count: 3)
+  expect bottleneck.flush(start) == 1500
+  expect bottleneck.set_speed(speed) is none
+  expect bottleneck.next_departure_at() == start + 10ms and bottleneck.flush(start + 10ms) == 1500
+  expect bottleneck.next_departure_at() == start + 10ms + crossing
+}
+
+test "a line that's set to a speed before it's used is like one that started at it" (
+  first: Speed,
+  second: Speed,
+  round_trip: RoundTrip,
+) {
+  var bottleneck = Bottleneck(first, memory: 9000, round_trip)
+  expect bottleneck.set_speed(second) is none
+  expect bottleneck == Bottleneck(second, memory: 9000, round_trip)
+}
+
 // Sends all that's waiting, and joins the flows' names.
 fn Bottleneck.drain(edit self, from: MonotonicTime) -> Text {
   var order = ""

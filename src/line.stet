@@ -15,6 +15,9 @@ pub type Line {
 
 pub fn Line.new(speed: Speed) -> Line { Line { speed } }
 
+// A packet that's already on the line keeps its time.
+pub fn Line.set_speed(edit self, speed: Speed) { @speed = speed }
+
 // This rounds up, so that the relay is never faster than the line.
 pub fn crossing_time(speed: Speed, cost: Cost) -> Duration {
   claim (result.micros() - 1) * speed < cost * 8 * 1000 <= result.micros() * speed

@@ -12,6 +12,9 @@ pub fn PlainQueue.new(speed: Speed, memory: Memory) -> PlainQueue {
   PlainQueue { memory, line: Line(speed) }
 }
 
+// The packets that it already holds keep their times, since their delays have been counted.
+pub fn PlainQueue.set_speed(edit self, speed: Speed) { @line.set_speed(speed) }
+
 // Returns how long the packet would have waited, or none if there'd have been no room for it.
 pub fn PlainQueue.arrive(edit self, cost: Cost, now: MonotonicTime) -> Duration? {
   while @waiting.first() is some(place) and place.leaves_at <= now {

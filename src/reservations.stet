@@ -13,12 +13,14 @@ pub data Reservation { name: Text, kbit: Rate }
 pub type Refusal =
   | too_many
   | only_free(kbit: Int)  // the most that this name could have
+  | too_slow(kbit: Int)   // the least speed that the reservations fit in
 
 pub Refusal is Shown {
   fn text(self) -> LogLine {
     match self {
       :too_many => "too many reservations"
       :only_free(kbit) => "only {kbit} kbit free"
+      :too_slow(kbit) => "reservations need a speed of at least {kbit} kbit"
     }
   }
 }
@@ -74,6 +76,14 @@ pub fn Reservations.reserve(edit self, wanted: Reservation, now: MonotonicTime) 
   most = @free_kbit() + @kbit_of(wanted.name)
   if kbit > most { return :only_free(most) }
   @allowances.get_or_insert(wanted.name, Allowance(kbit, now)).change_rate(kbit, now)
+  none
+}
+
+// Moves the reservations to a line of another speed, or returns why they can't be.
+pub fn Reservations.set_line_speed(edit self, speed: Speed) -> Refusal? {
+  least = (@total_kbit() * 4).ceil_div(3)
+  if speed < least { return :too_slow(least) }
+  @line_speed = speed
   none
 }
 

@@ -34,3 +34,13 @@ test "an allowance outlasts a change of rate, but not the end of its reservation
   for kbit in [between, 80] { expect reservations.ask("a", kbit, after: 100ms) is none }
   expect reservations.allowances["a"].millibits_at(start + 100ms) == bytes * 8000
 }
+
+test "the line can be slowed until the reservations are three quarters of it" {
+  (kbit, least): (Rate, Speed) = each((1, 2), (170, 227), (300, 400), (750_000, 1_000_000))
+  var reservations = Reservations(1_000_000)
+  expect reservations.ask("a", kbit) is none
+  expect reservations.set_line_speed(Speed(least - 1)) == :too_slow(least)
+  expect reservations.free_kbit() == 750_000 - kbit
+  expect reservations.set_line_speed(least) is none
+  expect reservations.free_kbit() == 0 and reservations.kbit_of("a") == kbit
+}

@@ -32,7 +32,9 @@ pub type Scheduler {
     }
   }
 
-  claim every method except [reserve, step] { identical(@reservations, old @reservations) }
+  claim every method except [reserve, set_speed, step] {
+    identical(@reservations, old @reservations)
+  }
 
 pub fn Scheduler.new(speed: Speed, memory: Memory, tuning: Tuning) -> Scheduler {
   Scheduler { memory, tuning, reservations: Reservations(speed) }
@@ -43,6 +45,12 @@ pub fn Scheduler.reserve(edit self, wanted: Reservation, now: MonotonicTime) -> 
   claim identical(@flows, old @flows)
 
   @reservations.reserve(wanted, now)
+}
+
+pub fn Scheduler.set_speed(edit self, speed: Speed, tuning: Tuning) -> Refusal? {
+  if @reservations.set_line_speed(speed) is some(refusal) { return refusal }
+  @tuning = tuning
+  none
 }
 
 pub fn Scheduler.open(edit self, name: Str) {
