@@ -6,13 +6,16 @@ import net
 import server/auth_throttle
 import server/config
 import server/listener
+import ./line { Speed }
 import ./protocol
 import ./relay { Queues }
 import ./report
-import ./reservations { Rate, Reservation }
+import ./reservations { Rate, Refusal, Reservation }
 
 const max_line_size = 1024
-const usage = "error: send report TOKEN, reserve NAME KBIT TOKEN or reservations TOKEN\n"
+
+const usage =
+  "error: send report TOKEN, speed KBIT TOKEN, reserve NAME KBIT TOKEN or reservations TOKEN\n"
 
 pub const options: listener.Options = listener.Options {
   max_connections: 64,
@@ -20,7 +23,7 @@ pub const options: listener.Options = listener.Options {
   files_per_connection: 0,
 }
 
-type Request = report | reserve(Reservation) | reservations
+type Request = report | speed(Speed) | reserve(Reservation) | reservations
 
 pub fn parse_reservation(name: Str, kbit: Str) -> Reservation? {
   Reservation { name: try protocol.parse_name(name), kbit: try Rate.of(try kbit.parse_digits(10)) }
@@ -30,6 +33,11 @@ pub fn parse_reservation(name: Str, kbit: Str) -> Reservation? {
 fn parse(line: Str) -> (Request, Str)? {
   if line.strip_prefix("report ") is some(token) { return (:report, token) }
   if line.strip_prefix("reservations ") is some(token) { return (:reservations, token) }
+  if line.strip_prefix("speed ") is some(rest) {
+    (kbit, token) = rest.cut(' ')
+    return (:speed(try Speed.of(try kbit.parse_digits(10))), try token)
+  }
+
   (name, rest) = (try line.strip_prefix("reserve ")).cut(' ')
   (kbit, token) = (try rest).cut(' ')
   (:reserve(try parse_reservation(name, kbit)), try token)
@@ -53,11 +61,13 @@ fn carry_out(request: Request) -> Text {
   match request {
     :report => report.format(Queues.report_rows())
     :reservations => report.format_reservations(Queues.reservations())
-    :reserve(wanted) => match Queues.reserve(wanted, Clock.monotonic()) {
-      some(refusal) => "error: {refusal}\n"
-      none => "ok\n"
-    }
+    :speed(kbit) => ok_unless(Queues.set_speed(kbit))
+    :reserve(wanted) => ok_unless(Queues.reserve(wanted, Clock.monotonic()))
   }
+}
+
+fn ok_unless(refusal: Refusal?) -> Text {
+  if refusal is some(why) { "error: {why}\n" } else { "ok\n" }
 }
 
 pub fn send_goodbye(socket: net.Conn, reason: listener.EndReason) {

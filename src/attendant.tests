@@ -1,10 +1,13 @@
 import tasks
 import server/scenarios { wait }
-import ./scenes { Pair, Report, listed, reserve, send_line, token, with_exact_times, with_options }
+import ./scenes {
+  Pair, Report, listed, reserve, send_line, set_speed, token, with_exact_times, with_options,
+}
 
 with scenarios
 
-const malformed = "error: send report TOKEN, reserve NAME KBIT TOKEN or reservations TOKEN\n"
+const malformed =
+  "error: send report TOKEN, speed KBIT TOKEN, reserve NAME KBIT TOKEN or reservations TOKEN\n"
 
 test "rates are granted while they fit, listed by name, and ended by 0" {
   with_options("--kbit 512", () => {
@@ -83,6 +86,74 @@ test "of three requests at once for a rate that fits twice, two are granted" {
     expect answers.sorted() == ["error: only 44 kbit free\n", "ok\n", "ok\n"]
     for i, answer in answers {
       expect listed().contains("booth{i} 170\n") == (answer == "ok\n")
+    }
+  })
+}
+
+// Returns how long a full packet keeps an idle line busy. Timers wake on whole milliseconds, so
+// this times eight.
+fn full_packet_time() -> Duration {
+  probe = Pair("probe")
+  for number in 0..10 { probe.sender.send(number) }
+  heard_at = List.filled_by(10, _ => {
+    expect probe.receiver.hear(13s) is not none
+    Clock.monotonic()
+  })
+
+  (heard_at[9] - heard_at[1]) / 8
+}
+
+test "any speed from 1 to 1000000 is granted, but only with the token" {
+  with_exact_times("--kbit 512", () => {
+    for kbit in [1, 1_000_000, 256, 256] { expect set_speed(kbit) == "ok\n" }
+    expect send_line("speed 100 guess") == "error: wrong token\n"
+    expect full_packet_time() == 46875us and listed() == "(free) 192\n"
+  })
+}
+
+test "a malformed speed gets the same answer whatever its token, and changes nothing" {
+  given = each(token, "guess")
+  with_exact_times("--kbit 256", () => {
+    for kbit in ["0", "-1", "1.5", "1000001", "+1", "1_0", "", " 1", "99999999999999999999"] {
+      expect send_line("speed {kbit} {given}") == malformed
+    }
+
+    for line in ["speed", "speed 100", "speed {given}"] { expect send_line(line) == malformed }
+    expect full_packet_time() == 46875us
+  })
+}
+
+test "a speed may have zeros in front, and its token may have spaces" {
+  expect parse("speed 0001000000 open sesame") is some((:speed(1_000_000), "open sesame"))
+}
+
+test "a speed that's too low for the reservations is refused, until they're lowered" {
+  with_exact_times("--kbit 480 --reserve a=100 --reserve b=70", () => {
+    expect send_line("speed 226 guess") == "error: wrong token\n"
+    expect set_speed(226) == "error: reservations need a speed of at least 227 kbit\n"
+    expect full_packet_time() == 25ms and listed() == "a 100\nb 70\n(free) 190\n"
+    expect reserve("b", 69) == "ok\n" and set_speed(226) == "ok\n"
+    expect listed() == "a 100\nb 69\n(free) 0\n"
+  })
+}
+
+test "what can be reserved goes by the new speed" {
+  (kbit, free) = each((200, 150), (1000, 750))
+  with_options("--kbit 512", () => {
+    expect set_speed(kbit) == "ok\n"
+    expect reserve("a", free + 1) == "error: only {free} kbit free\n"
+    expect reserve("a", free) == "ok\n"
+  })
+}
+
+test "of a lower speed and a rate that wouldn't fit in it, asked at once, one is granted" {
+  with_options("--kbit 512", () => {
+    answers = simulate(only: [], () => tasks.all(() => set_speed(200), () => reserve("a", 300)))
+    if answers.0 == "ok\n" {
+      expect answers.1 == "error: only 150 kbit free\n" and listed() == "(free) 150\n"
+    } else {
+      expect answers == ("error: reservations need a speed of at least 400 kbit\n", "ok\n")
+      expect listed() == "a 300\n(free) 84\n"
     }
   })
 }

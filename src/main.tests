@@ -299,7 +299,7 @@ test "the attendant sees each pair's counts and delays, but only with the token"
 
     expect ask("stranger", "report guess\n") == "error: wrong token\n"
     expect ask("browser", "report\n")
-      == "error: send report TOKEN, reserve NAME KBIT TOKEN or reservations TOKEN\n"
+      == "error: send report TOKEN, speed KBIT TOKEN, reserve NAME KBIT TOKEN or reservations TOKEN\n"
   })
 }
 

@@ -24,6 +24,7 @@ pub shared port Queues = Bottleneck {
   report_rows,
   reserve,
   reservations,
+  set_speed,
 }
 
 type Relay { socket: read net.Socket, tickets: Tickets, pairs: Pairs<net.Peer> = Pairs() }

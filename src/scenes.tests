@@ -94,6 +94,8 @@ pub fn send_line(line: Str) -> Text {
   text
 }
 
+pub fn set_speed(kbit: Int) -> Text { send_line("speed {kbit} {token}") }
+
 pub fn reserve(name: Str, kbit: Int) -> Text { send_line("reserve {name} {kbit} {token}") }
 
 pub fn listed() -> Text { send_line("reservations {token}") }
