@@ -61,7 +61,7 @@ fn carry_out(request: Request) -> Text {
   match request {
     :report => report.format(Queues.report_rows())
     :reservations => report.format_reservations(Queues.reservations())
-    :speed(kbit) => ok_unless(Queues.set_speed(kbit))
+    :speed(kbit) => ok_unless(Queues.set_speed(kbit, Clock.monotonic()))
     :reserve(wanted) => ok_unless(Queues.reserve(wanted, Clock.monotonic()))
   }
 }

@@ -50,8 +50,10 @@ pub fn Bottleneck.new(speed: Speed, memory: Memory, round_trip: RoundTrip) -> Bo
 }
 
 // Sets the line's speed, or returns why it can't.
-pub fn Bottleneck.set_speed(edit self, speed: Speed) -> Refusal? {
-  if @scheduler.set_speed(speed, tuning_for(speed, @round_trip)) is some(refusal) { return refusal }
+pub fn Bottleneck.set_speed(edit self, speed: Speed, now: MonotonicTime) -> Refusal? {
+  if speed == @line.speed { return none }
+  tuning = tuning_for(speed, @round_trip)
+  if @scheduler.set_speed(speed, tuning, now) is some(refusal) { return refusal }
   @line.set_speed(speed)
   @plain_queue.set_speed(speed)
   none

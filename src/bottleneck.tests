@@ -46,7 +46,7 @@ test "the packet on the line keeps its time, and the next goes by the new speed"
   var bottleneck = bottleneck_of(["a"])
   bottleneck.offer("a", 1500, start, count: 3)
   expect bottleneck.flush(start) == 1500
-  expect bottleneck.set_speed(speed) is none
+  expect bottleneck.set_speed(speed, start + 5ms) is none
   expect bottleneck.next_departure_at() == start + 10ms and bottleneck.flush(start + 10ms) == 1500
   expect bottleneck.next_departure_at() == start + 10ms + crossing
 }
@@ -57,7 +57,7 @@ test "a line that's set to a speed before it's used is like one that started at 
   round_trip: RoundTrip,
 ) {
   var bottleneck = Bottleneck(first, memory: 9000, round_trip)
-  expect bottleneck.set_speed(second) is none
+  expect bottleneck.set_speed(second, start) is none
   expect bottleneck == Bottleneck(second, memory: 9000, round_trip)
 }
 

@@ -30,6 +30,9 @@ pub fn is_draining(packet: Packet, behind: Size) -> Bool { behind * 4 <= packet.
 pub type Codel {
   // The last time that the flow had no standing queue.
   pub readonly clear_at: MonotonicTime = MonotonicTime.distant_past(),
+
+  // What had arrived by this time was part of a burst when the interval changed.
+  pub readonly spared_until: MonotonicTime = MonotonicTime.distant_past(),
   pub readonly next_drop_at: MonotonicTime? = none,
   pub readonly drops: Size = 0,
   last_drop_at: MonotonicTime = MonotonicTime.distant_past(),
@@ -40,6 +43,11 @@ pub fn Codel.new() -> Codel { Codel {} }
 pub fn Codel.mark_clear(edit self, now: MonotonicTime) {
   @clear_at = now
   @next_drop_at = none
+}
+
+// Call this when the interval changes, so that a shorter one can't cut a burst that's waiting.
+pub fn Codel.spare_burst(edit self, old_interval: Interval, now: MonotonicTime) {
+  @spared_until = max(@spared_until, min(@clear_at + old_interval, now))
 }
 
 // Judges a packet whose turn has come. `behind` is the bytes that are waiting behind it.
@@ -54,6 +62,7 @@ pub fn Codel.should_drop(
     == (now - packet.arrived_at >= tuning.target
       and behind > 1500
       and packet.arrived_at - old @clear_at > tuning.interval
+      and packet.arrived_at > old @spared_until
       and (old @next_drop_at) is some(due_at)
       and now >= due_at)
 
@@ -70,7 +79,8 @@ pub fn Codel.should_drop(
   claim if now - packet.arrived_at < tuning.target or behind <= 1500 {
     @clear_at == now and @next_drop_at is none
   } else if not result {
-    is_past_burst = packet.arrived_at - old @clear_at > tuning.interval
+    is_past_burst =
+      packet.arrived_at - old @clear_at > tuning.interval and packet.arrived_at > old @spared_until
     if is_past_burst and behind > packet.ahead * 3 / 4 and (old @next_drop_at) is none {
       @clear_at == old @clear_at and @next_drop_at == now + tuning.interval
     } else {
@@ -84,6 +94,7 @@ pub fn Codel.should_drop(
   }
 
   if packet.arrived_at - @clear_at <= tuning.interval { return false }
+  if packet.arrived_at <= @spared_until { return false }
   due_at = @next_drop_at else {
     if is_draining(packet, behind) { return false }
     is_relapse = now - @last_drop_at < tuning.interval * intervals_remembered

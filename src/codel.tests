@@ -52,6 +52,18 @@ test "the clock doesn't start while the queue shrinks by a quarter in each packe
   expect (codel.next_drop_at is not none) == is_started
 }
 
+test "a shorter interval spares a burst's packets that had arrived, and no others" {
+  (changed_at, last_spared) = each((50ms, 100ms), (250ms, 250ms), (900ms, 300ms))
+  var codel = clear_codel()
+  codel.spare_burst(300ms, start + changed_at)
+  codel.spare_burst(usual.interval, start + 1s)
+  for late_by in [0us, 1us] {
+    packet = packet_costing(100, start + last_spared + late_by)
+    expect not codel.should_drop(packet, behind: 9000, usual, start + 2s)
+    expect (codel.next_drop_at is none) == (late_by == 0us)
+  }
+}
+
 test "a slower line is given more time" {
   expect tuning_for(100_000, 100ms) == Tuning { target: 5ms, interval: 100240us }
   expect tuning_for(120, 100ms) == Tuning { target: 150ms, interval: 300ms }

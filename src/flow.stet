@@ -1,5 +1,5 @@
 // One pair's queue. Packets join it at the back, and only ever leave from the front.
-import ./codel { Codel, Tuning, is_draining }
+import ./codel { Codel, Interval, Tuning, is_draining }
 import ./counts { Counts, DropReason }
 import ./packet { Packet, max_cost, max_memory }
 
@@ -42,9 +42,12 @@ pub spec fn Flow.is_rest_of(self, earlier: [Packet]) -> Bool {
   @queue().size <= earlier.size and @queue() == earlier[earlier.size - @queue().size..]
 }
 
-// Whether the next packet came more than an interval after the flow was last clear.
+// Whether the next packet came more than an interval after the flow was last clear, and wasn't
+// part of a burst when the interval changed.
 pub spec fn Flow.is_past_burst(self, tuning: Tuning) -> Bool {
-  @queue().first() is some(next) and next.arrived_at - @codel.clear_at > tuning.interval
+  @queue().first() is some(next)
+    and next.arrived_at - @codel.clear_at > tuning.interval
+    and next.arrived_at > @codel.spared_until
 }
 
 pub fn Flow.new() -> Flow { Flow {} }
@@ -117,6 +120,10 @@ pub fn Flow.serve(edit self, payment: Payment, tuning: Tuning, now: MonotonicTim
 
   @counts.delivered += 1
   packet
+}
+
+pub fn Flow.spare_burst(edit self, old_interval: Interval, now: MonotonicTime) {
+  @codel.spare_burst(old_interval, now)
 }
 
 pub fn Flow.drop_oldest(edit self, reason: DropReason) {

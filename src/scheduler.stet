@@ -47,8 +47,14 @@ pub fn Scheduler.reserve(edit self, wanted: Reservation, now: MonotonicTime) -> 
   @reservations.reserve(wanted, now)
 }
 
-pub fn Scheduler.set_speed(edit self, speed: Speed, tuning: Tuning) -> Refusal? {
+pub fn Scheduler.set_speed(
+  edit self,
+  speed: Speed,
+  tuning: Tuning,
+  now: MonotonicTime,
+) -> Refusal? {
   if @reservations.set_line_speed(speed) is some(refusal) { return refusal }
+  for _, edit flow in @flows { flow.spare_burst(@tuning.interval, now) }
   @tuning = tuning
   none
 }

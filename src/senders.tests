@@ -3,6 +3,7 @@
 import ./bottleneck { Bottleneck }
 import ./fixtures { start }
 import ./flow { Flow }
+import ./line { Speed }
 import ./packet { Cost }
 import ./pairs { Seat }
 
@@ -28,6 +29,8 @@ fn Trial.time_for(self, bytes: Int) -> Duration {
 fn Trial.send(edit self, cost: Int, name: Str = "ours") {
   @bottleneck.arrive(Seat { name, side: :first }, List.filled(cost - 28, u8(0)), @now)
 }
+
+fn Trial.set_speed(edit self, kbit: Speed) { expect @bottleneck.set_speed(kbit, @now) is none }
 
 fn Trial.start_downloads(edit self, count: Int) {
   @downloads = List.filled_by(count, number => "download-{number}")
@@ -146,4 +149,26 @@ test "a pause that's shorter than a full packet changes nobody's turns" (
   trial = Trial(kbit)
   pause = trial.time_for(1500) * percent / 100
   expect race_after(trial, alone, pause, wakes) == race_after(trial, alone, pause: 0s, wakes: 0)
+}
+
+test "a burst that's waiting loses nothing, whatever speeds are set afterwards" (
+  kbit: Kbit,
+  downloads: FewDownloads,
+  burst: FullPackets,
+  speeds: List<Kbit>,
+) {
+  var trial = Trial(kbit)
+  trial.start_downloads(downloads)
+
+  // Most of it comes at the last moment, so the queue doesn't look as if it's draining.
+  for _ in 0..8 { trial.send(1500) }
+  trial.wait(100ms + trial.time_for(1500) * 2)
+  for _ in 0..burst { trial.send(1500) }
+  for speed in speeds {
+    trial.set_speed(speed)
+    trial.wait(10ms)
+  }
+
+  while trial.flow().held > 0 { trial.wait(100ms) }
+  expect trial.flow().counts.delivered == burst + 8
 }
