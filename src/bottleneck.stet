@@ -53,7 +53,7 @@ pub fn Bottleneck.new(speed: Speed, memory: Memory, round_trip: RoundTrip) -> Bo
 pub fn Bottleneck.set_speed(edit self, speed: Speed, now: MonotonicTime) -> Refusal? {
   if speed == @line.speed { return none }
   tuning = tuning_for(speed, @round_trip)
-  if @scheduler.set_speed(speed, tuning, now) is some(refusal) { return refusal }
+  if @scheduler.set_speed(speed, tuning, now, @line.free_at) is some(refusal) { return refusal }
   @line.set_speed(speed)
   @plain_queue.set_speed(speed)
   none

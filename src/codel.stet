@@ -50,6 +50,13 @@ pub fn Codel.spare_burst(edit self, old_interval: Interval, now: MonotonicTime) 
   @spared_until = max(@spared_until, min(@clear_at + old_interval, now))
 }
 
+// Scales the time between `pivot` and the next drop to a new interval. If that time stayed as it
+// was, a flow that had waited for its turn on a slow line would owe many of a fast line's drops.
+pub fn Codel.rescale(edit self, from: Interval, to: Interval, pivot: MonotonicTime) {
+  due_at = @next_drop_at else return
+  @next_drop_at = pivot + (due_at - pivot) * to.micros() / from.micros()
+}
+
 // Judges a packet whose turn has come. `behind` is the bytes that are waiting behind it.
 pub fn Codel.should_drop(
   edit self,

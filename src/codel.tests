@@ -64,6 +64,14 @@ test "a shorter interval spares a burst's packets that had arrived, and no other
   }
 }
 
+test "the time to the next drop is scaled to a new interval, even if it's overdue" {
+  (due_in, interval, scaled): (Duration, Interval, Duration) =
+    each((80ms, 50ms, 40ms), (80ms, 1s, 800ms), (-1s, 10ms, -100ms))
+  var codel = Codel { next_drop_at: start + due_in, drops: 7 }
+  codel.rescale(usual.interval, interval, pivot: start)
+  expect codel == Codel { next_drop_at: start + scaled, drops: 7 }
+}
+
 test "a slower line is given more time" {
   expect tuning_for(100_000, 100ms) == Tuning { target: 5ms, interval: 100240us }
   expect tuning_for(120, 100ms) == Tuning { target: 150ms, interval: 300ms }

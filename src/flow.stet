@@ -122,8 +122,16 @@ pub fn Flow.serve(edit self, payment: Payment, tuning: Tuning, now: MonotonicTim
   packet
 }
 
-pub fn Flow.spare_burst(edit self, old_interval: Interval, now: MonotonicTime) {
-  @codel.spare_burst(old_interval, now)
+// `free_at` is when the line will have finished the packet that it's carrying.
+pub fn Flow.change_interval(
+  edit self,
+  from: Interval,
+  to: Interval,
+  now: MonotonicTime,
+  free_at: MonotonicTime,
+) {
+  @codel.spare_burst(from, now)
+  @codel.rescale(from, to, pivot: max(now, free_at))
 }
 
 pub fn Flow.drop_oldest(edit self, reason: DropReason) {

@@ -52,9 +52,13 @@ pub fn Scheduler.set_speed(
   speed: Speed,
   tuning: Tuning,
   now: MonotonicTime,
+  free_at: MonotonicTime,
 ) -> Refusal? {
   if @reservations.set_line_speed(speed) is some(refusal) { return refusal }
-  for _, edit flow in @flows { flow.spare_burst(@tuning.interval, now) }
+  for _, edit flow in @flows {
+    flow.change_interval(@tuning.interval, tuning.interval, now, free_at)
+  }
+
   @tuning = tuning
   none
 }

@@ -172,3 +172,30 @@ test "a burst that's waiting loses nothing, whatever speeds are set afterwards" 
   while trial.flow().held > 0 { trial.wait(100ms) }
   expect trial.flow().counts.delivered == burst + 8
 }
+
+// Keeps our queue standing until it has lost some packets, and stops just as one goes on the line.
+fn Trial.back_up(edit self) {
+  while @flow().counts.dropped_early < 5 {
+    while @flow().waiting.size < 50 { @send(1500) }
+    @wait(max(@bottleneck.line.free_at - @now, 0s))
+  }
+}
+
+// Returns how many packets our pair has lost by the time that it next sends one.
+fn lost_by_next_turn(take trial: Trial) -> Int {
+  delivered = trial.flow().counts.delivered
+  while trial.flow().counts.delivered == delivered {
+    trial.wait(trial.bottleneck.line.free_at - trial.now)
+  }
+
+  trial.flow().counts.dropped_early
+}
+
+test "a higher speed costs a backed-up pair no more packets at its next turn" {
+  (kbit, faster): (Kbit, Speed) = each((32, 33), (32, 512), (64, 1_000_000), (512, 2000))
+  var trial = Trial(kbit)
+  trial.back_up()
+  unchanged = lost_by_next_turn(trial)
+  trial.set_speed(faster)
+  expect lost_by_next_turn(trial) == unchanged
+}
