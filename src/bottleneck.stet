@@ -54,6 +54,9 @@ pub fn Bottleneck.set_speed(edit self, speed: Speed, now: MonotonicTime) -> Refu
   if speed == @line.speed { return none }
   tuning = tuning_for(speed, @round_trip)
   if @scheduler.set_speed(speed, tuning, now, @line.free_at) is some(refusal) { return refusal }
+
+  // It stays the same part of a round, or a faster line could end two in an instant's pause.
+  @idle_time = @idle_time * @line.speed / speed
   @line.set_speed(speed)
   @plain_queue.set_speed(speed)
   none

@@ -199,3 +199,21 @@ test "a higher speed costs a backed-up pair no more packets at its next turn" {
   trial.set_speed(faster)
   expect lost_by_next_turn(trial) == unchanged
 }
+
+test "idle time from a slow line doesn't let a pair pass for light on a fast one" (
+  faster: Kbit,
+  percent: PercentOfPacket,
+) {
+  var trial = Trial(32)
+  trial.bottleneck.open("rival")
+  trial.send(1500)
+  _ = trial.drain()
+  trial.wait(trial.time_for(1500) * percent / 100)
+  trial.send(1500)
+  _ = trial.drain()
+
+  // Our pair's queue has only just emptied.
+  trial.set_speed(faster)
+  for name in ["ours", "rival"] { trial.send(1500, name) }
+  expect trial.drain() == ["rival", "ours"]
+}
