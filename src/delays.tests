@@ -4,12 +4,11 @@ import ./fixtures { start }
 import ./packet { Cost }
 import ./pairs { Seat }
 
-// At this speed, a byte takes 10 microseconds.
-const kbit = 800
 const memory = 15_000
 
 type Name = a | b
-type Step = stream(Name, Cost, count: u8) | pause(ms: u16) | rejoin(Name)
+type Kbit = Int where 1 <= it <= 4000
+type Step = stream(Name, Cost, count: u8) | pause(ms: u16) | rejoin(Name) | speed(Kbit)
 type Steps = List<Step> where it.size <= 12
 
 // A plain wait is none if the plain queue had no room.
@@ -19,6 +18,7 @@ data Place { cost: Int, leaves_at: MonotonicTime, crossed_at: MonotonicTime }
 
 type Trial {
   bottleneck: Bottleneck,
+  kbit: Kbit,
   now: MonotonicTime = start,
   histories: Map<Text, History> = Map(),  // for each row of the report
   places: List<Place> = [],               // all that the plain queue ever took
@@ -33,7 +33,8 @@ fn Trial.plain_wait(edit self, cost: Int) -> Duration? {
   held = @places.sum(place => if place.leaves_at > @now { place.cost } else { 0 })
   if held + cost > memory { return none }
   begins_at = max(@places.last()?.crossed_at else MonotonicTime.distant_past(), @now - 2ms)
-  @places.push(Place { cost, leaves_at: begins_at, crossed_at: begins_at + cost * 10us })
+  crossed_at = begins_at + (cost * 8000).ceil_div(@kbit) * 1us
+  @places.push(Place { cost, leaves_at: begins_at, crossed_at })
   max(begins_at - @now, 0s)
 }
 
@@ -65,7 +66,7 @@ fn summary_of(waits: [Duration]) -> Waits {
 }
 
 fn expect_true_delays(steps: [Step]) {
-  var trial = Trial { bottleneck: Bottleneck(kbit, memory, round_trip: 20ms) }
+  var trial = Trial { bottleneck: Bottleneck(800, memory, round_trip: 20ms), kbit: 800 }
   trial.histories["(all)"] = History {}
   for name in Name.all { trial.open(name.name) }
   for step in steps {
@@ -75,6 +76,10 @@ fn expect_true_delays(steps: [Step]) {
         trial.pause(5ms)
       }
       :pause(ms) => trial.pause(Int(ms) * 1ms)
+      :speed(kbit) => {
+        expect trial.bottleneck.set_speed(kbit, trial.now) is none
+        trial.kbit = kbit
+      }
       :rejoin(name) => {
         trial.bottleneck.close(name.name)
         trial.open(name.name)
@@ -102,4 +107,9 @@ test "the delays stay true through drops, and a pair that ends while it's backed
     :pause(999),
     :stream(:a, 28, 1),
   ])
+}
+
+test "the delays stay true when the speed changes while both queues are full" {
+  flood = Step.stream(:a, 1500, 100)
+  expect_true_delays([flood, :speed(77), flood, :speed(4000), flood, :pause(9999)])
 }

@@ -7,9 +7,11 @@ import ./reservations { Reservation }
 
 type Name = c | a | b
 type Kbit = Int where 0 <= it <= 700
+type LineKbit = Int where 1 <= it <= 1600
 
 type Step =
   | reserve(Name, Kbit)
+  | speed(LineKbit)
   | stream(Name, Cost, count: u8)
   | chorus(Cost, count: u8)  // Every pair sends at the same instants.
   | pause(micros: u16)
@@ -30,6 +32,7 @@ type Trial {
   bottleneck: Bottleneck,
   unreserved: Bottleneck,  // gets the same packets, and no reservations
   accounts: Map<Text, Account> = Map(),
+  line_kbit: LineKbit = 800,
   all_packets_paid: Int = 0,
   now: MonotonicTime = start,
 }
@@ -42,8 +45,18 @@ fn Trial.new() -> Trial {
   trial
 }
 
+fn Trial.reserved_kbit(self) -> Int { @accounts.values().sum(account => account.kbit) }
+
+fn Trial.set_speed(edit self, kbit: LineKbit) {
+  refusal = @bottleneck.set_speed(kbit, @now)
+  expect (refusal is none) == (@reserved_kbit() <= kbit * 3 / 4)
+  if refusal is not none { return }
+  expect @unreserved.set_speed(kbit, @now) is none
+  @line_kbit = kbit
+}
+
 fn Trial.reserve(edit self, name: Str, kbit: Kbit) {
-  free = 600 - @accounts.values().sum(account => account.kbit) + @accounts[name].kbit
+  free = @line_kbit * 3 / 4 - @reserved_kbit() + @accounts[name].kbit
   refusal = @bottleneck.reserve(Reservation { name, kbit }, @now)
   if kbit > free {
     expect refusal == :only_free(free)
@@ -102,6 +115,7 @@ fn Trial.stream(edit self, names: [Name], cost: Cost, count: Int) {
 fn Trial.play(edit self, step: Step) {
   match step {
     :reserve(name, kbit) => @reserve(name.name, kbit)
+    :speed(kbit) => @set_speed(kbit)
     :stream(name, cost, count) => @stream([name], cost, count)
     :chorus(cost, count) => @stream(Name.all, cost, count)
     :pause(micros) => @pause(Int(micros) * 1us)
@@ -113,11 +127,7 @@ fn Trial.play(edit self, step: Step) {
     }
   }
 
-  total = Account {
-    kbit: @accounts.values().sum(each => each.kbit),
-    packets_paid: @all_packets_paid,
-  }
-
+  total = Account { kbit: @reserved_kbit(), packets_paid: @all_packets_paid }
   for row in @bottleneck.report_rows() {
     account = @accounts.get(row.name) else total
     expect row.reserved_kbit == account.kbit and row.counts.reserved_sent == account.packets_paid
@@ -132,7 +142,7 @@ test "packets go ahead just when a plain ledger covers them" (first: Kbit, steps
   for step in steps { trial.play(step) }
 }
 
-test "the ledger holds through drops, changes of rate and joining again" {
+test "the ledger holds through drops, changes of rate or speed, and joining again" {
   var trial = Trial()
   steps: Steps = [
     :reserve(:c, 500),
@@ -146,6 +156,9 @@ test "the ledger holds through drops, changes of rate and joining again" {
     :reserve(:c, 7),
     :reserve(:a, 0),
     :reserve(:a, 300),
+    :chorus(900, 200),
+    :speed(409),
+    :speed(410),
     :chorus(900, 200),
   ]
 

@@ -1,7 +1,7 @@
 // Plays drawn traffic through the real main. After each action, what the callers sent and what
 // their partners got is set against the attendant's report.
 import server/scenarios { wait }
-import ./scenes { Caller, Report, with_exact_times }
+import ./scenes { Caller, Report, set_speed, with_exact_times }
 
 with scenarios
 
@@ -10,6 +10,9 @@ const options = "--kbit 120 --memory 15000"
 
 type Person = ann | bo | cy | di | ed
 type Name = red | blue
+
+// The waits below are long enough for the speed that it starts with, and so for these.
+type Kbit = Int where 120 <= it <= 1000
 
 table Load | count: Int | size: Int | gap: Duration {
   word     | 1          | 12        | 0ms
@@ -26,6 +29,7 @@ type Action =
   | send(Person, Load)
   | chorus(Load)  // Everyone sends at the same time.
   | pause(ms: u8)
+  | speed(Kbit)
   | refuse  // The system won't send the next packet.
   | fall_silent
 
@@ -150,6 +154,7 @@ fn World.play(edit self, action: Action) {
     :send(person, load) => @send([person], load)
     :chorus(load) => @send(Person.all, load)
     :pause(ms) => wait(Int(ms) * 1ms)
+    :speed(kbit) => expect set_speed(kbit) == "ok\n"
     :refuse => @refuse()
     :fall_silent => {
       @drain()
@@ -240,6 +245,9 @@ test "the report agrees with the callers through every kind of drop and ending" 
       :chorus(:burst),
       :redial(:red),
       :chorus(:flood),
+      :speed(300),
+      :send(:cy, :speech),
+      :speed(120),
       :leave(:di),
       :join(:ann, :blue),
       :chorus(:word),
