@@ -45,6 +45,7 @@ fn parse(line: Str) -> (Request, Str)? {
 
 pub fn handle_connection(edit connection: listener.Connection, tokens: config.Tokens) {
   claim before Queues.reserve { auth_throttle.verify_token_text returned :valid(_) }
+  claim before Queues.set_speed { auth_throttle.verify_token_text returned :valid(_) }
 
   connection.mark_idle()
   line = connection.read_line(max_line_size).utf8_lossy()

@@ -30,7 +30,12 @@ pub type Bottleneck {
   // The reservations are limited by this line's speed.
   claim @scheduler.reservations.line_speed == @line.speed
 
-  // Nothing that callers do changes a rate.
+  // The plain queue and the early drops go by it too.
+  claim @plain_queue.line.speed == @line.speed
+  claim @scheduler.tuning == tuning_for(@line.speed, @round_trip)
+
+  // Nothing that callers do changes the speed or a rate.
+  claim every method except [set_speed] { @line.speed == old @line.speed }
   claim every method except [reserve] {
     every name: Text {
       @scheduler.reservations.kbit_of(name) == (old @scheduler).reservations.kbit_of(name)
@@ -51,6 +56,29 @@ pub fn Bottleneck.new(speed: Speed, memory: Memory, round_trip: RoundTrip) -> Bo
 
 // Sets the line's speed, or returns why it can't.
 pub fn Bottleneck.set_speed(edit self, speed: Speed, now: MonotonicTime) -> Refusal? {
+  // It's only refused if the reservations would be over three quarters of it.
+  claim (result is none) == ((old @scheduler).reservations.total_kbit() * 4 <= speed * 3)
+  claim if result is none { @line.speed == speed }
+  claim if result is not none or speed == old @line.speed { identical(self, old self) }
+
+  // The packet that's on the line keeps its time, and so do the plain queue's.
+  claim @line.free_at == old @line.free_at
+  claim @plain_queue.line.free_at == old @plain_queue.line.free_at
+  claim @round_trip == old @round_trip and @scheduler.memory == old @scheduler.memory
+
+  // Every pair keeps its packets, in their order, and its counts, delays, turn and allowance.
+  claim every name, was in (old @scheduler).flows {
+    @scheduler.flows.get(name) is some(flow)
+      and flow.queue() == was.queue()
+      and flow.counts == was.counts
+      and flow.credit == was.credit
+      and flow.sent_lately() == was.sent_lately()
+  }
+
+  claim identical(@scheduler.reservations.allowances, old @scheduler.reservations.allowances)
+  claim @ended == old @ended
+  claim identical(@delays, old @delays) and identical(@all_delays, old @all_delays)
+
   if speed == @line.speed { return none }
   tuning = tuning_for(speed, @round_trip)
   if @scheduler.set_speed(speed, tuning, now, @line.free_at) is some(refusal) { return refusal }

@@ -23,12 +23,17 @@ pub fn play_burst(edit scheduler: Scheduler, name: Str, first: Packet, events: [
 
   began_at = first.arrived_at
   scheduler.add(name, first)
+
+  // Whatever is part of the burst when the speed changes stays part of it.
+  var kept_until = MonotonicTime.distant_past()
   for event in events {
     invariant scheduler.flows.has(name) and scheduler.flows[name].codel.clear_at >= began_at
+    invariant scheduler.flows[name].codel.spared_until >= kept_until
     invariant scheduler.flows[name].counts.cut_back() == earlier.cut_back()
 
     if scheduler.flows[name].waiting.first() is some(next)
-        and next.arrived_at - began_at > scheduler.tuning.interval {
+        and next.arrived_at - began_at > scheduler.tuning.interval
+        and next.arrived_at > kept_until {
       break
     }
 
@@ -44,6 +49,12 @@ pub fn play_burst(edit scheduler: Scheduler, name: Str, first: Packet, events: [
       :unsent(sender) => scheduler.count_unsent(sender)
       :tidying => scheduler.release_spare_memory()
       :reserving(wanted, now) => _ = scheduler.reserve(wanted, now)
+      :setting_speed(speed, tuning, now, free_at) => {
+        ends_at = began_at + scheduler.tuning.interval
+        if scheduler.set_speed(speed, tuning, now, free_at) is none {
+          kept_until = max(kept_until, min(ends_at, now))
+        }
+      }
       :opening(other) => scheduler.open(other)
       :closing(other) => {
         if other == name { break }

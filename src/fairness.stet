@@ -1,5 +1,7 @@
 // The rule about turns, stated over any run of the scheduler. This is only here to be proved, and
 // the program doesn't call it.
+import ./codel { Tuning }
+import ./line { Speed }
 import ./packet { Packet }
 import ./reservations { Reservation }
 import ./scheduler { Scheduler }
@@ -15,6 +17,7 @@ pub type Event =
   | unsent(Text)
   | tidying
   | reserving(Reservation, MonotonicTime)
+  | setting_speed(Speed, Tuning, now: MonotonicTime, free_at: MonotonicTime)
 
 // Returns how many more bytes `rival` sends in turns than `steady`, up to the time that `steady`
 // has nothing waiting or one of the two is closed.
@@ -38,6 +41,8 @@ pub fn lead(edit scheduler: Scheduler, events: [Event], rival: Str, steady: Str)
       :unsent(name) => scheduler.count_unsent(name)
       :tidying => scheduler.release_spare_memory()
       :reserving(wanted, now) => _ = scheduler.reserve(wanted, now)
+      :setting_speed(speed, tuning, now, free_at) =>
+        _ = scheduler.set_speed(speed, tuning, now, free_at)
       :opening(name) => scheduler.open(name)
       :closing(name) => {
         if name == rival or name == steady { break }

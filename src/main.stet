@@ -41,6 +41,9 @@ claim before Queues.reservations inside attendant.handle_connection {
 // Only the options and the attendant change a reservation.
 claim never uses Queues.reserve except [reserve_all, attendant.handle_connection]
 
+// Only the attendant changes the speed.
+claim never uses Queues.set_speed except [attendant.handle_connection]
+
 // The exit code is 2 for a bad option, and 1 for any other failure.
 fn main() {
   // The queues are made with the options just as they were given.

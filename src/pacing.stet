@@ -1,6 +1,7 @@
 // The rule about the line's speed, stated over any run. This is only here to be proved, and the
 // program doesn't call it.
 import ./bottleneck { Bottleneck }
+import ./line { Speed }
 import ./pairs { Seat }
 import ./reservations { Reservation }
 
@@ -10,23 +11,28 @@ pub type Event =
   | opening(Text)
   | closing(Text)
   | reserving(Reservation)
+  | setting_speed(Speed)
 
-// Returns how many bytes leave in the events that happen from one time to another.
+// Returns how many bytes leave in the events that happen from one time to another, for as long as
+// the attendant doesn't raise the speed above `kbit`. The line may have had any speed before.
 pub fn bytes_sent(
   edit bottleneck: Bottleneck,
   events: [(MonotonicTime, Event)],
+  kbit: Speed,
   from: MonotonicTime,
   to: MonotonicTime,
 ) -> Int {
   // Sums of times stop growing at the distant future, which is 18,000 years away.
   require from <= to <= MonotonicTime.distant_future() - 1m
+  require bottleneck.line.speed <= kbit
 
   // It's what the line can carry in that time and 2 ms more, plus the packet that's still crossing.
-  spec kbit = (old bottleneck).line.speed
   claim (result - 1500) * 8000 <= ((to - from).micros() + 2000) * kbit
 
   var bytes = 0
   for (now, event) in events {
+    invariant bottleneck.line.speed <= kbit
+
     // The line is booked for at least as long as the bytes so far take to cross it.
     invariant bytes == 0
       or bytes * 8000 <= ((bottleneck.line.free_at - from).micros() + 2000) * kbit
@@ -38,6 +44,10 @@ pub fn bytes_sent(
       :opening(name) => bottleneck.open(name)
       :closing(name) => bottleneck.close(name)
       :reserving(wanted) => _ = bottleneck.reserve(wanted, now)
+      :setting_speed(speed) => {
+        if speed > kbit { break }
+        _ = bottleneck.set_speed(speed, now)
+      }
     }
   }
 

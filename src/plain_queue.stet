@@ -5,7 +5,12 @@ import ./packet { Cost, Memory }
 
 data Place { cost: Cost, leaves_at: MonotonicTime }
 
-pub type PlainQueue { memory: Memory, line: Line, waiting: Deque<Place> = Deque(), held: Size = 0 }
+pub type PlainQueue {
+  memory: Memory,
+  pub readonly line: Line,
+  waiting: Deque<Place> = Deque(),
+  held: Size = 0,
+}
   claim @held == @waiting.into_list().sum(place => place.cost)
 
 pub fn PlainQueue.new(speed: Speed, memory: Memory) -> PlainQueue {

@@ -81,6 +81,19 @@ pub fn Reservations.reserve(edit self, wanted: Reservation, now: MonotonicTime) 
 
 // Moves the reservations to a line of another speed, or returns why they can't be.
 pub fn Reservations.set_line_speed(edit self, speed: Speed) -> Refusal? {
+  // It's only refused if the rates would be over three quarters of it. The answer is then the least
+  // speed that would do, and nothing changes.
+  spec total = (old @allowances).values().sum(each => each.kbit)
+  claim if total * 4 <= speed * 3 {
+    result is none and @line_speed == speed
+  } else {
+    result is some(:too_slow(needed))
+      and (needed - 1) * 3 < total * 4 <= needed * 3
+      and identical(self, old self)
+  }
+
+  claim identical(@allowances, old @allowances)
+
   least = (@total_kbit() * 4).ceil_div(3)
   if speed < least { return :too_slow(least) }
   @line_speed = speed

@@ -54,6 +54,30 @@ pub fn Scheduler.set_speed(
   now: MonotonicTime,
   free_at: MonotonicTime,
 ) -> Refusal? {
+  claim if result is not none { identical(self, old self) }
+  claim identical(@reservations.allowances, old @reservations.allowances)
+
+  // It moves no packet, and changes nobody's counts or turn.
+  claim @flows.size == (old @flows).size
+  claim every name, was in old @flows {
+    @flows.get(name) is some(flow)
+      and flow.queue() == was.queue()
+      and flow.counts == was.counts
+      and flow.credit == was.credit
+      and flow.sent_lately() == was.sent_lately()
+      and flow.codel.drops == was.codel.drops
+      and flow.codel.clear_at == was.codel.clear_at
+      and (flow.codel.next_drop_at is none) == (was.codel.next_drop_at is none)
+  }
+
+  // It spares what has arrived of each flow's burst, and nothing more.
+  claim if result is none {
+    every name, was in old @flows {
+      @flows[name].codel.spared_until
+        == max(was.codel.spared_until, min(was.codel.clear_at + old @tuning.interval, now))
+    }
+  }
+
   if @reservations.set_line_speed(speed) is some(refusal) { return refusal }
   for _, edit flow in @flows {
     flow.change_interval(@tuning.interval, tuning.interval, now, free_at)
@@ -128,6 +152,7 @@ pub fn Scheduler.add(edit self, name: Str, take packet: Packet) {
   claim every other, flow in old @flows {
     if other == name and flow.held <= 1500 {
       @flows[other].codel.clear_at == packet.arrived_at
+        and @flows[other].codel.spared_until == flow.codel.spared_until
     } else {
       @flows[other].codel == flow.codel
     }
@@ -324,6 +349,10 @@ pub fn Scheduler.step(edit self, now: MonotonicTime) -> Step {
           <= @flows[other].credit + result.bytes_paid(other, :turn) - other_flow.credit
       }
     }
+  }
+
+  claim every name, flow in old @flows {
+    @flows[name].codel.spared_until == flow.codel.spared_until
   }
 
   // A flow loses nothing while the packet at its front is part of a burst.

@@ -37,6 +37,8 @@ pub fn bytes_spent(
       :too_large(sender) => scheduler.count_too_large(sender)
       :unsent(sender) => scheduler.count_unsent(sender)
       :tidying => scheduler.release_spare_memory()
+      :setting_speed(speed, tuning, now, free_at) =>
+        _ = scheduler.set_speed(speed, tuning, now, free_at)
       :opening(pair) => scheduler.open(pair)
       :closing(pair) => _ = scheduler.close(pair)
       :reserving(wanted, now) => if from <= now <= to {
