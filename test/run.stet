@@ -1,5 +1,6 @@
 // Runs the built relay on real sockets and a real clock: a call beside a download, a reserved one
-// beside seven, a stolen ticket, and a flood from as many pairs and reservations as it allows.
+// beside seven, a change of speed, a stolen ticket, and a flood from as many pairs and reservations
+// as it allows.
 // PROGRAM is the relay's path, and PORT is a free port.
 import error
 import exec
@@ -144,6 +145,21 @@ fn reserved_call_beside_downloads(port: net.Port) {
   check(report.figure("booth1", "reserved-sent") > 200, "the allowance didn't pay for the call")
 }
 
+fn speed_changed_during_burst(port: net.Port) {
+  check(ask_as_attendant(port, "speed 12") == "ok\n", "the speed wasn't lowered")
+  download = Pair("127.0.0.1", port, "download")
+  began_at = Clock.monotonic()
+  for number in 0..21 { download.sender.say("send {number}".pad_end(1472)) }
+  check(download.receiver.hear() is not none, "the first packet never came")
+  check(ask_as_attendant(port, "speed 240") == "ok\n", "the speed wasn't raised")
+  check(download.count_in_order(last: 20) == 20, "the burst lost packets")
+
+  // The first packet keeps its second on the line, and each of the rest takes 50 ms.
+  taken = Clock.monotonic() - began_at
+  check(taken >= 1s + 19 * 50ms - 2ms, "it was too fast")
+  check(taken < 10s, "the waiting packets kept the old speed")
+}
+
 fn ticket_from_another_host(port: net.Port) {
   shared_port = net.Port(port + 1)
   owner = Caller { socket: net.listen_udp("127.0.0.2", shared_port), relay: port }
@@ -193,6 +209,17 @@ fn flood_with_every_reservation(port: net.Port) {
 
   flood_from_every_pair(port)
   check(Report.fetch(port).figure("(all)", "reserved-kbit") == 300, "a reservation was lost")
+
+  refusal = "error: reservations need a speed of at least 400 kbit\n"
+  check(ask_as_attendant(port, "speed 399") == refusal, "the reservations outgrew the line")
+  for kbit in [400, 1_000_000] {
+    check(ask_as_attendant(port, "speed {kbit}") == "ok\n", "a speed wasn't set")
+  }
+
+  report = Report.fetch(port)
+  report.check_counts("(all)")
+  check(report.text.lines().size == 1026, "setting the speed ended a pair")
+  check(report.figure("(all)", "received") == 8 * 1024, "setting the speed reset a count")
 }
 
 fn with_relay(scene: fn(net.Port) fails error.Error) {
@@ -216,6 +243,7 @@ fn with_relay(scene: fn(net.Port) fails error.Error) {
 fn main() {
   with_relay(call_beside_download)
   with_relay(reserved_call_beside_downloads)
+  with_relay(speed_changed_during_burst)
   with_relay(ticket_from_another_host)
   with_relay(flood_from_every_pair)
   with_relay(flood_with_every_reservation)
