@@ -36,9 +36,10 @@
 **A change of speed**
 - It acts at once on all that goes by the speed: waiting packets, what counts as late, the interval,
   idle rounds and how much can be reserved. The packet that's on the line keeps its time.
-- Waiting packets that are part of a brief burst stay so, though a faster line's interval is shorter.
-- A backed-up flow owes as many early drops as it would have when the line is next free, and the time
-  from then to its next drop is scaled to the new interval.
+- Waiting packets that are part of a brief burst stay so, though a faster line's interval is
+  shorter.
+- A backed-up flow owes as many early drops as it would have when the line is next free, and the
+  time from then to its next drop is scaled to the new interval.
 - Unused time that hasn't yet ended a round keeps its worth in bytes.
 
 **Turns**

@@ -11,9 +11,10 @@ more and more often from a pair that stays backed up. It's a variant of FQ-CoDel
     tmp/main --listen 127.0.0.1:9000 --attendant 127.0.0.1:9001 --kbit 512 &
 
 Set `--kbit` a little under the line's real speed, so that the queue forms here and not in the
-modem. `--memory` is how many bytes may wait (1,000,000), and `--round-trip` is how long senders
-take to notice a loss (100ms; try 600ms on a satellite link). Nothing is saved, so give each
-[reservation](#reserving-a-rate) that should outlast a restart as `--reserve NAME=KBIT`.
+modem. The attendant can [change it](#changing-the-speed) later. `--memory` is how many bytes may
+wait (1,000,000), and `--round-trip` is how long senders take to notice a loss (100ms; try 600ms on
+a satellite link). Nothing is saved, so give each [reservation](#reserving-a-rate) that should
+outlast a restart as `--reserve NAME=KBIT`.
 
 On Linux, set `net.core.rmem_max` to at least 1048576, so that the system has room for a burst until
 the relay reads it.
@@ -63,6 +64,24 @@ columns say what one first-in, first-out queue with the same speed and memory wo
 allowance paid for, even if the system then refused them. `(all)` includes pairs that have ended,
 and reservations that no pair is using.
 
+## Changing the speed
+
+When the real line slows down or recovers, send `speed KBIT TOKEN` to the same TCP port, with a KBIT
+from 1 to 1000000. The answer is `ok`, and no call or count is lost. A restart goes back to
+`--kbit`.
+
+    exec 5<>/dev/tcp/127.0.0.1/9001; echo "speed 256 $ATTENDANT_TOKEN" >&5; cat <&5
+
+It acts at once, also on packets that are waiting. The one that's already on the line keeps its
+time, which at 1 kbit/s can be 12 seconds.
+
+The plain queue uses the new speed for packets that arrive afterwards. Those that it already holds
+keep their times, so around a change the `plain` columns aren't quite what a real queue would give.
+
+Reservations have to stay within three quarters of the speed. If they wouldn't, the answer is
+`error: reservations need a speed of at least N kbit`, and nothing changes. Lower or end a
+reservation, and then ask again.
+
 ## Reserving a rate
 
 A call that needs more than an equal share is treated as a download, unless its name has a reserved
@@ -74,9 +93,9 @@ rate. Send one of these to the same TCP port:
 | `reservations TOKEN` | A line `NAME KBIT` for each, and then `(free) N` |
 
 KBIT is for both directions together, and 0 ends the reservation. Up to 100 names can have three
-quarters of `--kbit` between them. Each `--reserve NAME=KBIT` acts as that request, in order, at the
-start, and the relay exits with 2 if one is malformed or refused. Whoever joins under the name gets
-its rate, so choose one that's hard to guess.
+quarters of the line's speed between them. Each `--reserve NAME=KBIT` acts as that request, in
+order, at the start, and the relay exits with 2 if one is malformed or refused. Whoever joins under
+the name gets its rate, so choose one that's hard to guess.
 
 A reservation earns an allowance of bytes at its rate, and can save up 3,000 or a tenth of a
 second's worth, whichever is more. A packet that the allowance covers goes ahead of all others. The
@@ -106,10 +125,11 @@ These are proved a stage at a time. That the stages add up to what callers see i
 closing a pair's queue whenever the pair ends.
 
 **The line and the turns**
-- The queues get `--kbit`, `--memory` and `--round-trip` just as they were given.
+- The queues start with `--kbit`, `--memory` and `--round-trip` just as they were given.
 - Whenever the loop asks, a packet is released exactly if the line is free and one is waiting. In
   any stretch of time, that's no more than the line carries in that time and 2 ms, plus one packet.
-  That the loop asks on time is only tested.
+  If the speed changes in that time, the proof goes by the highest. That the loop asks on time is
+  only tested.
 - In turns, a pair with credit for its next packet is never passed over for one that has lately sent
   more in its turns, counting the packet that each would send.
 - While one pair has packets waiting, no other gets 6,000 bytes ahead of it in what's sent in turns,
@@ -117,6 +137,14 @@ closing a pair's queue whenever the pair ends.
 - Asking for a packet when none is due changes nothing. An arrival gives nobody credit and makes
   nobody lighter, unless a full packet's worth of idle time has added up. A round that ends then
   leaves every pair with just one turn. Adding up the idle time is only tested.
+
+**Changing the speed**
+- Only the attendant can set the speed. It's refused only if the reservations would be over three
+  quarters of it. A refusal changes nothing, and nor does the speed that it already has.
+- The packet that's on the line keeps its time, and each later one takes the new speed's. The plain
+  queue, the limit on reservations, and the times for lateness and drops all get that speed too.
+- Every pair keeps its waiting packets in their order, and its counts, delays, turn and allowance.
+  That its callers stay paired and are told nothing is only tested.
 
 **Reservations**
 - A packet that's first in its queue, and covered by its allowance, is never passed over for one
@@ -128,8 +156,8 @@ closing a pair's queue whenever the pair ends.
 - In any stretch of time while its name stays reserved, a pair sends no more from its allowance than
   its rate gives in that time, plus one full allowance, however it pauses or joins again. If the
   rate changes in that time, the proof goes by the highest.
-- The rates never add up to more than three quarters of `--kbit`. A rate is refused only if it's for
-  a 101st name or doesn't fit, and a refusal changes nothing.
+- The rates never add up to more than three quarters of the speed. A rate is refused only if it's
+  for a 101st name or doesn't fit, and a refusal changes nothing.
 - A rate stands until that name is reserved again, which only `--reserve` and the attendant can do.
 
 **Drops**
@@ -139,11 +167,12 @@ closing a pair's queue whenever the pair ends.
 - A burst is all that a pair sends within an interval (the round trip, plus the time for two full
   packets), beginning when it has 1,500 bytes or less waiting. None of it is dropped early or for
   room, whatever the pair lost before and whatever the others do, as long as the pair's queue fits
-  in the free memory or in an equal share.
+  in the free memory or in an equal share. What's part of it when the speed changes stays so.
 - A flow that's backed up past its burst is given a time for its first drop, unless its queue
   shrinks by a quarter in each packet's wait. It loses a packet at its next turn after that time
   unless it has cleared. After the nth drop, the next is due an interval / √n later. That's proved a
-  packet at a time. The rate over a whole run is only tested.
+  packet at a time. The rate over a whole run is only tested, as is moving the next drop's time when
+  the speed changes.
 
 **Callers**
 - A caller's partner is someone else who joined under the same name. No newcomer takes a seat, and
@@ -177,6 +206,9 @@ addresses. The relay stops if one of those is false.
   that reserved and unreserved downloads get. src/booths.tests plays those through the real main.
 - The list of reservations, the report's two columns for them, and that the plain queue ignores
   them. src/ledger.tests sets drawn traffic against a plain ledger of allowances.
+- When packets leave around a change of speed, the plain queue's figures for them, and that a call
+  beside two downloads loses nothing when it's halved. src/speeds.tests plays those through the real
+  main.
 - That a drained queue gives back its memory, and how long a held-up send delays the others.
 - Reading requests and `--reserve`, which answer each gets, timeouts, the options' defaults and the
   exit codes.
