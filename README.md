@@ -113,36 +113,46 @@ more, so that the allowance fills up again after packets come in a bunch:
 
 ## What's proved
 
+These rules are proved a stage at a time. That the stages add up to what callers and the attendant
+see is only tested. [REVIEWS.md](REVIEWS.md) has the known bugs.
+
 **Order and counts**
 - A payload that isn't too large is queued once, unchanged, for its sender's partner. It joins the
   back of its pair's queue, and packets only leave from the front. One that leaves is sent as it is,
   to whoever has that partner's seat, and is counted as unsent if the system refuses it.
 - In every row of the report, the packets received equal those delivered, dropped and waiting. Early
   drops and drops for room each go in their own count.
-- An ended pair's counts go to the total. A queue that's opened again has no counts and no delays.
+- When a queue is closed, its counts are kept for the total. One that's opened again has no counts
+  and no delays.
 
-These are proved a stage at a time. That the stages add up to what callers see is only tested, as is
-closing a pair's queue whenever the pair ends.
+It's only tested that a queue is closed whenever its pair ends, that each row shows its own pair's
+counts, and that `(all)` adds them up with those of ended pairs.
 
 **The line and the turns**
+
+Pairs share the line in rounds. Each round gives a pair one turn, which is credit for 1,500 bytes. A
+new pair has none until the next round. The less that a pair has sent in its turns, in this round
+and the last, the lighter it is.
+
 - The queues start with `--kbit`, `--memory` and `--round-trip` just as they were given.
 - Whenever the loop asks, a packet is released exactly if the line is free and one is waiting. In
   any stretch of time, that's no more than the line carries in that time and 2 ms, plus one packet.
   If the speed changes in that time, the proof goes by the highest. That the loop asks on time is
-  only tested.
-- In turns, a pair with credit for its next packet is never passed over for one that has lately sent
-  more in its turns, counting the packet that each would send.
+  only tested. Answers such as `paired` aren't limited.
+- In turns, a pair with credit for its next packet is never passed over for a heavier one, counting
+  the packet that each would send.
 - While one pair has packets waiting, no other gets 6,000 bytes ahead of it in what's sent in turns,
   however it pauses. That leaving and joining again gains no turns is only tested.
 - Asking for a packet when none is due changes nothing. An arrival gives nobody credit and makes
   nobody lighter, unless a full packet's worth of idle time has added up. A round that ends then
-  leaves every pair with just one turn. Adding up the idle time is only tested.
+  leaves every pair with just one turn. Adding up the idle time is only tested, and goes wrong if
+  the speed changes while the line is idle.
 
 **Changing the speed**
 - Only the attendant can set the speed. It's refused only if the reservations would be over three
   quarters of it. A refusal changes nothing, and nor does the speed that it already has.
 - The packet that's on the line keeps its time, and each later one takes the new speed's. The plain
-  queue, the limit on reservations, and the times for lateness and drops all get that speed too.
+  queue, the limit on reservations and the interval (see Drops) all go by the new speed too.
 - Every pair keeps its waiting packets in their order, and its counts, delays, turn and allowance.
   That its callers stay paired and are told nothing is only tested.
 
@@ -161,18 +171,26 @@ closing a pair's queue whenever the pair ends.
 - A rate stands until that name is reserved again, which only `--reserve` and the attendant can do.
 
 **Drops**
+
+An interval is `--round-trip` plus the time for two full packets. An equal share is `--memory`
+divided among all the pairs, even idle ones and callers who are waiting for a partner.
+
 - The waiting packets never exceed `--memory`. None is dropped for room unless memory overflows and
   its pair holds more than an equal share. No other pair is then left with more than that one had,
-  and less than a full packet's room is left unused.
-- A burst is all that a pair sends within an interval (the round trip, plus the time for two full
-  packets), beginning when it has 1,500 bytes or less waiting. None of it is dropped early or for
-  room, whatever the pair lost before and whatever the others do, as long as the pair's queue fits
-  in the free memory or in an equal share. What's part of it when the speed changes stays so.
-- A flow that's backed up past its burst is given a time for its first drop, unless its queue
-  shrinks by a quarter in each packet's wait. It loses a packet at its next turn after that time
-  unless it has cleared. After the nth drop, the next is due an interval / √n later. That's proved a
-  packet at a time. The rate over a whole run is only tested, as is moving the next drop's time when
-  the speed changes.
+  and less than a full packet's room is left unused. If a share is smaller than one of its packets,
+  even a light pair can lose them all.
+- A burst is all that a pair sends within an interval, beginning when it has 1,500 bytes or less
+  waiting. None of it is dropped early or for room, whatever the pair lost before and whatever the
+  others do, as long as the pair's queue fits in the free memory or in an equal share. A change of
+  speed spares what has arrived of it. If the pair ends, what's still waiting is lost.
+- A pair is backed up if its next packet came after its burst, is late, and has over 1,500 bytes
+  behind it. Its first drop is then set for an interval later, unless its queue shrank by a quarter
+  while that packet waited. If it's still backed up at its next turn after that time, it loses a
+  packet. After the nth drop, the next is due an interval / √n later.
+
+That last rule is proved a packet at a time. The rate over a whole run is only tested, as are where
+n starts and moving the next drop's time when the speed changes. A lower speed can make waiting
+packets count as a burst again. Drops then stop, and those that fell due come all at once later.
 
 **Callers**
 - A caller's partner is someone else who joined under the same name. No newcomer takes a seat, and
@@ -180,7 +198,8 @@ closing a pair's queue whenever the pair ends.
   name, or a limit on pairs is reached.
 - Callers are sent nothing but queued packets, the protocol's fixed words and their own tickets.
 - Joining and leaving wait for the check of a ticket, and each of the attendant's requests for the
-  check of a token. That those checks refuse a wrong one is only tested.
+  check of a token. That those checks refuse a wrong one is only tested. `send` has no ticket, so
+  someone who can forge a caller's address and port can send in its name.
 
 No index or sum in the relay's own code can fail, apart from 64-bit counts of packets. The proofs
 about whole runs are in src/pacing.stet, src/fairness.stet, src/spending.stet and src/bursts.stet.
