@@ -67,3 +67,59 @@ README.md or NOTES.md names each of these, and the owner has settled several. Th
   received. On a fixed port, all 400 came every time.
 - **A request of over 1,024 bytes gets no answer,** though the ticket gives every failed one an
   `error: ` line. Nor does one that ends without a newline, and README.md doesn't ask for one.
+
+## 2027-01-08, a second look, of a75dc5a
+
+The code is the same, so the three bugs above still stand. I looked where that review didn't, with
+the built relay on loopback sockets. These went as they should:
+- Forged source ports, including 0 and the relay's own, and a `leave` with another's ticket.
+- A reserved call beside floods: 1 Gbit/s of full packets or of junk, and 100,000 wrong tickets a
+  second. A call beside ten reports a second, of 1,024 pairs.
+- 100,000 pairs that joined, sent and left while the attendant changed things. The counts agreed
+  with what arrived, no packet reached a later pair, and the process stayed at 4 MB.
+- The largest `--memory`, filled with empty payloads, which took 2.7 GB.
+
+I tried sends that the system holds up only on the simulated network, and didn't try a relay that
+listens on several addresses.
+
+### Bug
+
+**4. A call within its share lags again and again if the downloads' packets aren't quite full.**
+- Input: `--kbit 256`. `call` sends a payload of 32 bytes every 20 ms for 30 s. That's 26 kbit/s,
+  and an equal share is 28.4. From 1 s on, eight downloads each send a payload of 1,400 bytes every
+  200 ms.
+- Right: the call waits only for the packet that's on the line, about 45 ms. It sends less than any
+  download gets, so by SPEC.md and rule 4 it goes ahead of them. NOTES.md excepts only a call that's
+  new, uses a third of the line or needs more than an equal share. With full packets, which are
+  more load, its `worst-ms` is 47.5.
+- Seen: a `worst-ms` of **about 300**, in three runs. Near 9, 18 and 27 s, up to six of the
+  downloads' packets arrive while one of the call's waits. About 100 of its 1,500 packets wait over
+  100 ms. None is lost.
+- With payloads of 1,200 it's 202 ms. It's worst when the downloads start together: 190 ms if they
+  start over one second, and 107 over six. At 512 beside 17 downloads it's 326 ms, against 24 with
+  full packets. With `--reserve call=30` it doesn't happen.
+
+### More known gaps, for the owner to decide
+
+README.md or NOTES.md gives the rule behind each of these.
+
+- **A busy call is cut back after one brief burst, even within its reservation.** README.md's call
+  of 164 kbit/s, with 170 reserved, loses nothing beside seven downloads. After one burst of 10 full
+  packets it lost 8 of its voice packets early, and after one of 50 it lost 157. The burst itself
+  was kept. The queue was shrinking, but by less than the quarter that NOTES.md asks for. SPEC.md's
+  "isn't cut back for a brief burst" could be read to rule this out.
+- **A caller that restarts while it's waiting is paired with its own old port.** It heard `paired`,
+  its packets counted as delivered, and its real partner got `taken` for 60 s.
+- **A reservation holds no seat.** With 256 waiting callers from each of four addresses, a reserved
+  booth got `full`.
+- **Held-up sends add up, and the report hides the wait.** In simulation at `--kbit 2000`, the
+  system held up all of a download's 100 packets a second. After 4 s a reserved call was 3.4 s
+  behind, and its `worst-ms` was 0.0. At 512 it kept up.
+- **A reply waits behind its own pair's download.** A payload of 32 bytes took 4.6 s, after 200 full
+  packets had been sent the other way.
+- **A download that sends in bursts never loses a packet early.** 100 full packets every 2.345 s
+  kept the line full for 30 s, with a mean wait of 1.2 s and no drops.
+- **A very large `--memory` lets a flood interrupt a call.** While 330,000 empty payloads a second
+  filled 1 GiB, a reserved call lost 132 of 5,916 packets, uncounted, 77 of them in a row. At the
+  default it lost none, beside 200,000 a second.
+- **A forged `send` reaches the partner,** and counts as the caller's own.
