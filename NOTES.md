@@ -1,10 +1,7 @@
 # Notes
 
 ## Open questions about the spec
-- **Should a speed that's too low for the reservations be allowed?** Rule 10 keeps them standing and
-  within three quarters of the line, so it's refused, and the answer gives the least speed that
-  would do. Until the attendant lowers a reservation and asks again, the relay keeps its old speed,
-  even if the real line is slower.
+None.
 
 ## Rules that must always hold
 1. My packets reach my partner, and nobody else, in the order that I sent them.
@@ -34,6 +31,8 @@
 - Answers such as `paired` skip the queues, and aren't limited or counted against the line.
 
 **A change of speed**
+- A speed that's too low for the reservations is refused, and the answer gives the least that would
+  do. The relay keeps its old speed meanwhile, even if the real line is slower.
 - It acts at once on all that goes by the speed: waiting packets, what counts as late, the interval,
   idle rounds and how much can be reserved. The packet that's on the line keeps its time.
 - Waiting packets that are part of a brief burst stay so, though a faster line's interval is
