@@ -1,11 +1,8 @@
 // What callers notice of a reservation, through the real main on an exact clock.
 import server/scenarios { wait }
-import ./scenes { Pair, Report, reported, reserve, with_exact_times }
+import ./scenes { Pair, Report, cost_of, reported, reserve, with_exact_times }
 
 with scenarios
-
-// The cost of a payload, with `send ` and the headers.
-fn cost_of(payload_size: Int) -> Int { payload_size + 33 }
 
 fn numbers_in(datagrams: [Text]) -> List<Int> {
   datagrams.filter_map(datagram => datagram.trim_prefix("data ").trim().to_int())

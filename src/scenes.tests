@@ -24,6 +24,9 @@ pub fn with_exact_times(options: Str, scenario: fn()) {
   })
 }
 
+// The cost of a payload, with `send ` and the headers.
+pub fn cost_of(payload_size: Int) -> Int { payload_size + 33 }
+
 pub type Caller { socket: net.Socket }
 
 pub fn Caller.new() -> Caller {
@@ -115,6 +118,10 @@ pub fn Report.figures(self, name: Str, headings: Str) -> Text {
 
 pub fn Report.count(self, name: Str, heading: Str) -> Int {
   @figures(name, heading).to_int() else panic("that isn't a count")
+}
+
+pub fn Report.milliseconds(self, name: Str, heading: Str) -> F64 {
+  @figures(name, heading).to_float() else panic("that isn't a delay")
 }
 
 pub fn reported(name: Str, headings: Str) -> Text { Report.fetch().figures(name, headings) }
