@@ -11,8 +11,15 @@ type Kbit = Int where 32 <= it <= 4000
 type SmallCost = Int where 60 <= it <= 300
 type FullPackets = Int where 5 <= it <= 300
 
+// A download sends packets of these sizes, over and over.
+type Costs = List<Cost> where 1 <= it.size <= 3
+
 // The pair "ours", beside downloads that are always backed up.
-type Trial { bottleneck: Bottleneck, downloads: List<Text> = [], now: MonotonicTime = start }
+type Trial {
+  bottleneck: Bottleneck,
+  downloads: Map<Text, Costs> = Map(),
+  now: MonotonicTime = start,
+}
 
 fn Trial.new(kbit: Kbit) -> Trial {
   var bottleneck = Bottleneck(kbit, memory: 1 << 24, round_trip: 100ms)
@@ -32,12 +39,20 @@ fn Trial.send(edit self, cost: Int, name: Str = "ours") {
 
 fn Trial.set_speed(edit self, kbit: Speed) { expect @bottleneck.set_speed(kbit, @now) is none }
 
+fn Trial.feed(edit self, download: Str) {
+  costs = @downloads[download]
+  @send(costs[@flow(download).counts.received % costs.size], download)
+}
+
+fn Trial.start_download(edit self, name: Str, costs: Costs) {
+  @downloads[name] = costs
+  @bottleneck.open(name)
+  for _ in 0..2 { @feed(name) }
+}
+
 fn Trial.start_downloads(edit self, count: Int) {
-  @downloads = List.filled_by(count, number => "download-{number}")
-  for name in @downloads { @bottleneck.open(name) }
-  for name in copy @downloads {
-    for _ in 0..2 { @send(1500, name) }
-  }
+  for number in 0..count { @bottleneck.open("download-{number}") }
+  for number in 0..count { @start_download("download-{number}", [1500]) }
 }
 
 fn Trial.wait(edit self, time: Duration) {
@@ -45,7 +60,7 @@ fn Trial.wait(edit self, time: Duration) {
   while @bottleneck.next_departure_at() is some(due) and due <= ends_at {
     @now = max(@now, due)
     departure = @bottleneck.depart(@now) else panic("a packet was due")
-    if departure.name != "ours" { @send(1500, departure.name) }
+    if departure.name != "ours" { @feed(departure.name) }
   }
 
   @now = ends_at
@@ -121,6 +136,54 @@ test "a call within half its share waits for one packet at most, whenever downlo
   trial.wait(trial.time_for(1500))
   expect trial.flow().counts.delivered == trial.flow().counts.received
   expect trial.bottleneck.delays["ours"].actual.worst <= trial.time_for(1500)
+}
+
+type VoiceCost = Int where 33 <= it <= 400
+type Callers = Int where 1 <= it <= 2
+type PercentSpare = Int where 0 <= it <= 90
+
+// It starts after this many of the call's packets.
+data Download { costs: Costs, starts_after: u8 }
+
+type Downloads = List<Download> where 1 <= it.size <= 12
+
+// The call sends as fast as README.md's margin allows, less what it has to spare.
+fn expect_no_lag(kbit: Kbit, downloads: [Download], cost: Int, callers: Int, spare: Int) {
+  var trial = Trial(kbit)
+  for number in 0..downloads.size { trial.bottleneck.open("download-{number}") }
+  bunch = cost * callers
+  gap = trial.time_for(bunch) * (2 * downloads.size + 3) * 1500 / (3000 - bunch) * 100
+    / (100 - spare)
+  for number in -(3000.ceil_div(bunch))..256 + 40_000 / bunch {
+    for at, download in downloads {
+      if number == download.starts_after { trial.start_download("download-{at}", download.costs) }
+    }
+
+    for _ in 0..callers { trial.send(cost) }
+    trial.wait(gap)
+  }
+
+  // The second caller's packet waits for the first's too.
+  on_the_line = max(downloads.flat_map(download => download.costs).max() else 0, cost)
+  expect trial.flow().counts.delivered + trial.flow().waiting.size == trial.flow().counts.received
+  expect trial.bottleneck.delays["ours"].actual.worst
+    <= trial.time_for(on_the_line) + trial.time_for(cost) * (callers - 1)
+}
+
+test "a call that's under way waits for one packet at most, whatever the downloads send, and when" (
+  kbit: Kbit,
+  downloads: Downloads,
+  cost: VoiceCost,
+  callers: Callers,
+  spare: PercentSpare,
+) {
+  expect_no_lag(kbit, downloads, cost, callers, spare)
+}
+
+test "a call at the margin waits for one packet at most, beside downloads that send in step" {
+  costs: Costs = each([100], [400], [751], [1000], [1433], [1499], [28, 1500, 1471])
+  downloads = List.filled(each(1, 8), Download { costs, starts_after: 0 })
+  expect_no_lag(256, downloads, cost: each(65, 400), callers: 1, spare: 0)
 }
 
 // Our pair sends alone, pauses while the relay wakes, and then races a rival. Returns who sent each
