@@ -10,7 +10,8 @@ None.
    speed holds from the next packet on.
 4. In what's sent in turns, my call goes ahead of a download. It doesn't lose packets because a
    download filled the memory.
-5. Pausing for an instant never earns a heavy flow extra turns.
+5. Pausing for an instant never earns a heavy flow extra turns, and no pair gets 6,000 bytes ahead of
+   one that's waiting, in what's sent in turns.
 6. A brief burst that fits in memory loses nothing.
 7. A flow that stays backed up loses packets more and more often, until it clears.
 8. A packet that's first in its queue, and covered by its allowance, is never passed over for one
@@ -42,13 +43,15 @@ None.
 - Unused time that hasn't yet ended a round keeps its worth in bytes.
 
 **Turns**
-- Each pair is granted 1,500 bytes a round, and can't save up its turns.
-- Within a round, the pair that has sent least in its turns, in this round and the last, goes first.
-  So an unreserved call that has been using about a third of the line or more can wait for one turn
-  of each new download, and one that needs more than an equal share is treated like any heavy flow.
+- Each pair is granted 1,500 bytes a round, and can save up less than one more turn. It loses its
+  savings if a packet that isn't small finds its queue empty.
+- Within a round, calls that are under way go first, as README.md defines them. Among those, and
+  then among the rest, the pair that has sent least in its turns, in this round and the last, goes
+  first. A call that needs more than an equal share is treated like any heavy flow.
 - A new pair gets its first turn when the round that's in progress ends.
-- A pause never makes a flow light unless two rounds end during it. On a busy line that takes the
-  others' turns. On an idle line, a round ends whenever the unused time adds up to a full packet's.
+- A pause never makes a flow a call, and never makes it light unless two rounds end during it. On a
+  busy line that takes the others' turns. On an idle line, a round ends whenever the unused time adds
+  up to a full packet's.
 
 **Reservations**
 - A reservation belongs to a name, whether or not a pair has it. It acts at once, also on packets

@@ -44,6 +44,24 @@ Each caller has to `send`, or `join` again, at least once a minute. In bash:
     printf 'send hello' >&3
     hear <&4                    # data hello
 
+## How long a call waits
+
+A packet is small if its payload is 367 bytes or less, which is 400 on the line. A call is under way
+once it has sent 3,000 bytes in small packets without using up its turn. It then waits only for the
+packet that's on the line, and for other calls and reservations, whatever size the downloads'
+packets are. That needs a margin under its equal share:
+
+    kbit ≤ speed / (pairs + ½) × (1 − bunch / 3000)
+
+`pairs` counts those that are sending, with the call. `bunch` is the bytes that the call sends at
+once: one packet, or two if both callers speak, each with 33 bytes added to its payload. Take any
+reserved rates off `speed` first. At 256 kbit/s beside eight downloads, an equal share is 28.4, and
+a call with payloads of 32 bytes may send 26.3.
+
+The call gets through a long round on credit that it has saved. That takes a moment on a quiet line.
+One that joins a busy line only saves what it leaves of its share, so near the margin it can lag for
+its first several seconds. A [reservation](#reserving-a-rate) avoids both limits.
+
 ## The attendant's report
 
 Send `report TOKEN` to the TCP port. The token isn't encrypted, so keep that port local.
@@ -131,7 +149,7 @@ counts, and that `(all)` adds them up with those of ended pairs.
 **The line and the turns**
 
 Pairs share the line in rounds. Each round gives a pair one turn, which is credit for 1,500 bytes. A
-new pair has none until the next round. The less that a pair has sent in its turns, in this round
+new pair has none until the next round, and a pair can save less than one turn. The less that a pair has sent in its turns, in this round
 and the last, the lighter it is.
 
 - The queues start with `--kbit`, `--memory` and `--round-trip` just as they were given.
@@ -139,13 +157,15 @@ and the last, the lighter it is.
   any stretch of time, that's no more than the line carries in that time and 2 ms, plus one packet.
   If the speed changes in that time, the proof goes by the highest. That the loop asks on time is
   only tested. Answers such as `paired` aren't limited.
-- In turns, a pair with credit for its next packet is never passed over for a heavier one, counting
-  the packet that each would send.
+- In turns, a call that's under way, and has credit for its next packet, is only passed over for
+  another. Among calls, and among the rest, a pair with credit is never passed over for a heavier
+  one, counting the packet that each would send. That a call within the margin always has credit is
+  only tested.
 - While one pair has packets waiting, no other gets 6,000 bytes ahead of it in what's sent in turns,
   however it pauses. That leaving and joining again gains no turns is only tested.
 - Asking for a packet when none is due changes nothing. An arrival gives nobody credit and makes
   nobody lighter, unless a full packet's worth of idle time has added up. A round that ends then
-  leaves every pair with just one turn. Adding up the idle time is only tested, and goes wrong if
+  gives every pair just one turn. Adding up the idle time is only tested, and goes wrong if
   the speed changes while the line is idle.
 
 **Changing the speed**
@@ -219,8 +239,8 @@ addresses. The relay stops if one of those is false.
 - That a sender like TCP keeps the line busy with a short queue, and how long a wait counts as late.
 - That a pair which goes on evenly after a burst, in small packets and within half its share, loses
   nothing, and that one which keeps its queue standing is soon dropped from.
-- That a call which is under way, and within half its share, waits for one packet at most when
-  downloads of full packets start beside it.
+- That a call which is under way, and within the margin, waits for one packet at most, whatever size
+  the downloads' packets are and whenever they start.
 - That a reserved call beside seven downloads loses nothing and waits 27 ms at most, and the rates
   that reserved and unreserved downloads get. src/booths.tests plays those through the real main.
 - The list of reservations, the report's two columns for them, and that the plain queue ignores

@@ -73,6 +73,7 @@ pub fn Bottleneck.set_speed(edit self, speed: Speed, now: MonotonicTime) -> Refu
       and flow.counts == was.counts
       and flow.credit == was.credit
       and flow.sent_lately() == was.sent_lately()
+      and flow.streak == was.streak
   }
 
   claim identical(@scheduler.reservations.allowances, old @scheduler.reservations.allowances)
@@ -135,8 +136,9 @@ pub fn Bottleneck.arrive(edit self, to: Seat, take bytes: List<u8>, now: Monoton
       or old @idle_time + (old @line).idle_time(now) < crossing_time(old @line.speed, 1500) {
     every name, was in (old @scheduler).flows {
       @scheduler.flows.get(name) is some(flow)
-        and flow.credit == was.credit
+        and (flow.credit == was.credit or name == to.name and flow.credit == 1500 < was.credit)
         and flow.sent_lately() == was.sent_lately()
+        and flow.streak == was.streak
     }
   }
 

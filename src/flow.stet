@@ -6,8 +6,21 @@ import ./packet { Packet, max_cost, max_memory }
 // The bytes that each flow is granted in a round. It's enough for any one packet.
 pub const turn_size = max_cost
 
-// What a flow may still send: one turn, and a remainder that was too small for its next packet.
+// What a flow may still send: one turn, and what it has saved from earlier ones.
 pub type Credit = Int where 0 <= it < turn_size + max_cost
+
+// A packet that costs no more than this is small, as a voice packet is.
+const small_cost = 400
+
+// It takes a streak this long to count as a call. That's more than any credit, so a download that
+// has just started runs out first.
+const call_streak = turn_size + max_cost
+
+type Streak = Int where 0 <= it <= call_streak
+
+// The lesser weight goes first. So calls go ahead of all other flows, whose bytes alone say too
+// little: a download that has just started, or whose last turn was short, has sent few.
+pub type Weight = (Bool, Int)
 
 // What a packet's time on the line is taken from.
 pub type Payment = turn | allowance
@@ -23,6 +36,10 @@ pub type Flow {
   pub readonly credit: Credit = 0,
   pub readonly sent_this_round: Credit = 0,
   pub readonly sent_last_round: Credit = 0,
+
+  // The bytes sent in turns since the flow last sent a packet that isn't small, or ran out of
+  // credit.
+  pub readonly streak: Streak = 0,
 }
   // Every packet is counted as delivered, dropped or waiting.
   claim @counts.received
@@ -52,7 +69,7 @@ pub spec fn Flow.is_past_burst(self, tuning: Tuning) -> Bool {
 
 pub fn Flow.new() -> Flow { Flow {} }
 
-// The credit stays as it is, even if the queue was empty. Topping it up here, as the usual FQ-CoDel
+// The credit never grows here, even if the queue was empty. Topping it up, as the usual FQ-CoDel
 // does, would reward a pause.
 pub fn Flow.push(edit self, take packet: Packet) {
   proved require @held <= max_memory
@@ -61,17 +78,27 @@ pub fn Flow.push(edit self, take packet: Packet) {
 
   // One packet isn't a standing queue, however long the other flows keep it waiting for its turn.
   if @held <= max_cost { @codel.mark_clear(packet.arrived_at) }
+
+  // Saved credit is only for small packets, or each new download would begin with two turns.
+  if @held == 0 and packet.cost() > small_cost { @credit = min(@credit, turn_size) }
   @counts.received += 1
   @held += packet.cost()
   @waiting.push_back(packet)
   @longest = max(@longest, @waiting.size)
 }
 
-// Returns how many bytes the flow will have sent in this round and the last, once its next packet
-// has gone. It's none if there's no next packet, or not enough credit for it.
-pub fn Flow.weight(self) -> Int? {
+// Whether the flow has been sending small packets within its share, and has another one next.
+pub fn Flow.is_call(self) -> Bool {
+  claim result == (@streak == 3000 and @queue().first() is some(next) and next.cost() <= 400)
+
+  @streak == call_streak and @waiting.first() is some(next) and next.cost() <= small_cost
+}
+
+// Returns whether the flow isn't a call, and how many bytes it will have sent in this round and the
+// last once its next packet has gone. It's none if there's no next packet, or no credit for it.
+pub fn Flow.weight(self) -> Weight? {
   cost = (try @waiting.first()).cost()
-  if cost <= @credit { @sent_lately() + cost } else { none }
+  if cost <= @credit { (not @is_call(), @sent_lately() + cost) } else { none }
 }
 
 pub fn Flow.sent_lately(self) -> Int { @sent_last_round + @sent_this_round }
@@ -83,6 +110,14 @@ pub fn Flow.serve(edit self, payment: Payment, tuning: Tuning, now: MonotonicTim
   claim if result is some(packet) { packet == (old self).queue()[0] }
   claim @credit == old @credit - if payment is :turn { result?.cost() else 0 } else { 0 }
   claim @sent_lately() + @credit == (old self).sent_lately() + old @credit
+  claim @streak == match result {
+    some(packet) if payment is :turn => if packet.cost() <= 400 {
+      min(old @streak + packet.cost(), 3000)
+    } else {
+      0
+    }
+    else => old @streak
+  }
 
   // A packet that came within an interval of the flow being clear is never dropped early.
   claim if (old self).queue()[0].arrived_at - old @codel.clear_at <= tuning.interval {
@@ -114,6 +149,11 @@ pub fn Flow.serve(edit self, payment: Payment, tuning: Tuning, now: MonotonicTim
     :turn => {
       @credit -= packet.cost()
       @sent_this_round += packet.cost()
+      @streak = if packet.cost() <= small_cost {
+        min(@streak + packet.cost(), call_streak)
+      } else {
+        0
+      }
     }
     :allowance => @counts.reserved_sent += 1
   }
@@ -153,14 +193,17 @@ pub fn Flow.count_unsent(edit self) {
   @counts.add_drop(:undeliverable)
 }
 
-// A flow with nothing waiting loses what it didn't use, so credit can't be saved up.
+// A download carries over credit that was too little for its next packet, so a round can be nearly
+// twice the usual length. A flow with nothing waiting may save as much, to last through that round.
 pub fn Flow.start_round(edit self) {
   require @weight() is none
-  claim @credit == turn_size + if @held == 0 { 0 } else { old @credit }
+  claim @credit == 1500 + if @held == 0 { min(old @credit, 1499) } else { old @credit }
+  claim @streak == if @held == 0 { old @streak } else { 0 }
   claim @sent_lately() == old @sent_this_round
   claim @codel == old @codel
 
-  @credit = turn_size + if @waiting.is_empty() { 0 } else { @credit }
+  @credit = turn_size + min(@credit, max_cost - 1)
+  if @held > 0 { @streak = 0 }
   @sent_last_round = @sent_this_round
   @sent_this_round = 0
 }
@@ -169,6 +212,7 @@ pub fn Flow.start_round(edit self) {
 pub fn Flow.release_spare_memory(edit self) {
   claim @queue() == (old self).queue() and @counts == old @counts and @codel == old @codel
   claim @credit == old @credit and @sent_lately() == (old self).sent_lately()
+  claim @streak == old @streak
 
   if @waiting.size >= @longest / 4 { return }
   @waiting.shrink_to_fit()

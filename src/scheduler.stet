@@ -2,14 +2,14 @@
 //
 // The flows share the line in rounds, as in deficit round robin. In each round every flow is
 // granted the same number of bytes, and the round ends when no flow has credit for its next packet.
-// Within a round the lightest flow goes first, so being light changes when a flow sends, but not
-// how much.
+// Within a round calls go first, and then the lightest flow. That changes when a flow sends, but
+// not how much.
 //
 // A packet that its reservation's allowance covers goes before all of that, and is no part of a
 // round.
 import ./codel { Tuning }
 import ./counts { Counts }
-import ./flow { Flow, Payment }
+import ./flow { Flow, Payment, Weight }
 import ./line { Speed }
 import ./packet { Memory, Packet }
 import ./reservations { Refusal, Reservation, Reservations }
@@ -65,6 +65,7 @@ pub fn Scheduler.set_speed(
       and flow.counts == was.counts
       and flow.credit == was.credit
       and flow.sent_lately() == was.sent_lately()
+      and flow.streak == was.streak
       and flow.codel.drops == was.codel.drops
       and flow.codel.clear_at == was.codel.clear_at
       and (flow.codel.next_drop_at is none) == (was.codel.next_drop_at is none)
@@ -128,7 +129,10 @@ pub fn Scheduler.add(edit self, name: Str, take packet: Packet) {
 
   // Arriving earns no credit and makes no flow lighter, even after a pause.
   claim every other, flow in old @flows {
-    @flows[other].credit == flow.credit and @flows[other].sent_lately() == flow.sent_lately()
+    loses_savings = other == name and flow.held == 0 and packet.cost() > 400
+    @flows[other].credit == (if loses_savings { min(flow.credit, 1500) } else { flow.credit })
+      and @flows[other].sent_lately() == flow.sent_lately()
+      and @flows[other].streak == flow.streak
   }
 
   // A flow loses nothing unless memory overflows, and it holds more than an equal share of it.
@@ -235,10 +239,11 @@ pub fn Scheduler.release_spare_memory(edit self) {
 pub fn Scheduler.end_idle_round(edit self) {
   require @held == 0
 
-  // Every flow is left with just one turn.
+  // Every flow gets one turn, beside less than one that it has saved. None becomes a call.
   claim every name, flow in old @flows {
     @flows.has(name)
-      and @flows[name].credit == 1500
+      and @flows[name].credit == 1500 + min(flow.credit, 1499)
+      and @flows[name].streak == flow.streak
       and @flows[name].sent_lately() == flow.sent_this_round
       and @flows[name].counts == flow.counts
       and @flows[name].codel == flow.codel
@@ -326,19 +331,34 @@ pub fn Scheduler.step(edit self, now: MonotonicTime) -> Step {
   // It takes nothing from a turn, ends no round and makes no flow heavier.
   claim if result is :sent(departure) and departure.payment is :allowance {
     every name, flow in old @flows {
-      @flows[name].credit == flow.credit and @flows[name].sent_lately() == flow.sent_lately()
+      @flows[name].credit == flow.credit
+        and @flows[name].sent_lately() == flow.sent_lately()
+        and @flows[name].streak == flow.streak
     }
   }
 
-  // In turns, no flow that has credit for its next packet is passed over for a heavier one.
+  // In turns, a call that has credit for its next packet is only passed over for another call.
+  // Among calls, and among the rest, no flow that has credit is passed over for a heavier one.
   claim if result is :sent(departure) and departure.payment is :turn {
+    sender = (old @flows)[departure.name]
+    is_call = sender.is_call() and departure.packet.cost() <= sender.credit
     every name, flow in @flows {
       if name != departure.name
           and flow.queue().first() is some(next)
           and next.cost() <= flow.credit {
-        @flows[departure.name].sent_lately() <= flow.sent_lately() + next.cost()
+        if is_call == flow.is_call() {
+          @flows[departure.name].sent_lately() <= flow.sent_lately() + next.cost()
+        } else {
+          is_call
+        }
       }
     }
+  }
+
+  // No round ends while a call has credit for its next packet, so it stays a call until it's
+  // served.
+  claim every name, flow in old @flows {
+    if flow.is_call() and flow.queue()[0].cost() <= flow.credit { @flows[name].streak == 3000 }
   }
 
   // Counting what's spent in turns, no flow gains more credit than any that has a packet waiting.
@@ -438,7 +458,7 @@ fn lightest(flows: Map<Text, Flow>) -> Text? {
   claim if result is some(name) { flows.has(name) and flows[name].weight() is not none }
   claim if result is some(name) { is_lightest(flows, name) }
 
-  var best: Str? = none, best_weight = 0
+  var best: Str? = none, best_weight: Weight = (false, 0)
   for name, flow in flows {
     invariant if best is some(so_far) {
       flows.has(so_far) and flows[so_far].weight() == best_weight

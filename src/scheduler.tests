@@ -62,12 +62,52 @@ test "a flow that pauses until the next round is still heavy" {
   expect scheduler.serve(2) == "vb"
 }
 
-test "a quiet flow can't save up its turns" {
+test "a quiet flow can't save up its turns for large packets" {
   var scheduler = scheduler_of(["q", "s"])
   scheduler.add_many("s", 30, cost: 1500)
   expect scheduler.serve(20) == "s".repeat(20)
   scheduler.add_many("q", 10, cost: 1500)
   expect scheduler.serve(11).count("q") == 6
+}
+
+test "a quiet flow saves up less than one turn, which it can spend on small packets" {
+  (cost, first_turn) = each((400, 2800), (401, 1203))
+  var scheduler = scheduler_of(["q"])
+  for _ in 0..9 { scheduler.end_idle_round() }
+  scheduler.open("s")
+  scheduler.add_many("s", 1, cost: 28)
+  scheduler.add_many("q", 10, cost)
+  expect scheduler.serve(10).find('s') == first_turn / cost
+}
+
+// Sends packets from "v" alone, each with a round to itself.
+fn Scheduler.talk(edit self, costs: [Cost]) {
+  for cost in costs {
+    @end_idle_round()
+    @add_many("v", 1, cost)
+    expect @serve(1) == "v"
+  }
+}
+
+test "a flow goes ahead of a lighter one once it has sent 3,000 bytes in small packets" {
+  (latest, next, order): (List<Cost>, Cost, Str) =
+    each(([200], 400, "vd"), ([199], 400, "dv"), ([200], 401, "dv"), ([401, 200], 400, "dv"))
+  var scheduler = scheduler_of(["d", "v"])
+  scheduler.talk(List.filled(7, Cost(400)) + latest)
+  scheduler.add_many("v", 1, next)
+  scheduler.add_many("d", 1, cost: 100)
+  expect scheduler.serve(2) == order
+}
+
+test "a call that runs out of credit is no longer one, and no pause makes it one again" {
+  var scheduler = scheduler_of(["d", "v"])
+  scheduler.talk(List.filled(8, Cost(400)))
+  scheduler.add_many("v", 8, cost: 400)
+  _ = scheduler.serve(8)
+  for _ in 0..each(0, 1, 9) { scheduler.end_idle_round() }
+  scheduler.add_many("v", 1, cost: 200)
+  scheduler.add_many("d", 1, cost: 100)
+  expect scheduler.serve(2) == "dv"
 }
 
 test "leaving and joining again earns no extra turns" {
