@@ -106,3 +106,54 @@ test "a call loses nothing when the speed is halved, and two downloads share the
     expect reported("call", "received delivered") == "4000 4000"
   })
 }
+
+// Sends full packets with these numbers, and waits after each.
+fn Pair.stream(self, first: Int, count: Int, gap: Duration) {
+  for number in first..first + count {
+    @sender.send(number)
+    wait(gap)
+  }
+}
+
+// Returns the most packets in a row that are missing from these numbers.
+fn longest_gap(numbers: [Int]) -> Int {
+  List.filled_by(numbers.size - 1, at => numbers[at + 1] - numbers[at] - 1).max() else 0
+}
+
+test "a backed-up pair goes on losing a few packets at a time when the speed is lowered" {
+  with_exact_times("--kbit 2000", () => {
+    pair = Pair("a")
+    (heard, _) = tasks.all(
+      () => pair.receiver.hear_numbers(),
+      () => {
+        pair.stream(0, 100, gap: 3ms)
+        expect set_speed(128) == "ok\n"
+        wait(90ms)
+        pair.stream(100, 3, gap: 93750us)
+        expect Report.fetch().count("a", "early") > 0
+        pair.stream(103, 143, gap: 93750us)
+      },
+    )
+
+    expect heard.last() == 245 and longest_gap(heard) <= 3
+  })
+}
+
+test "a mistyped speed that's corrected at once doesn't hold up a backed-up pair's drops" {
+  with_exact_times("--kbit 512", () => {
+    pair = Pair("a")
+    (heard, _) = tasks.all(
+      () => pair.receiver.hear_numbers(),
+      () => {
+        pair.stream(0, 250, gap: 12ms)
+        lost = Report.fetch().count("a", "early")
+        for kbit in [5, 512] { expect set_speed(kbit) == "ok\n" }
+        pair.stream(250, 8, gap: 12ms)
+        expect Report.fetch().count("a", "early") > lost
+        pair.stream(258, 242, gap: 12ms)
+      },
+    )
+
+    expect heard.last() == 499 and longest_gap(heard) <= 3
+  })
+}
