@@ -236,11 +236,63 @@ test "a burst that's waiting loses nothing, whatever speeds are set afterwards" 
   expect trial.flow().counts.delivered == burst + 8
 }
 
-// Keeps our queue standing until it has lost some packets, and stops just as one goes on the line.
-fn Trial.back_up(edit self) {
-  while @flow().counts.dropped_early < 5 {
-    while @flow().waiting.size < 50 { @send(1500) }
-    @wait(max(@bottleneck.line.free_at - @now, 0s))
+// Keeps our queue standing until its next packet goes on the line, and returns how many it lost.
+fn Trial.stand(edit self, packets: Int = 50) -> Int {
+  lost = @flow().counts.dropped_early
+  while @flow().waiting.size < packets { @send(1500) }
+  @wait(max(@bottleneck.line.free_at - @now, 0s))
+  @flow().counts.dropped_early - lost
+}
+
+fn Trial.back_up(edit self, packets: Int = 50) {
+  while @flow().counts.dropped_early < 5 { _ = @stand(packets) }
+}
+
+type StandingQueue = Int where 20 <= it <= 100
+type SlowKbit = Int where 1 <= it <= 4000
+type Turns = Int where 0 <= it <= 40
+type Changes = List<(SlowKbit, Turns)> where it.size <= 6
+
+test "a backed-up pair loses packets in every interval, a few at a time, whatever speeds are set" (
+  kbit: Kbit,
+  packets: StandingQueue,
+  changes: Changes,
+) {
+  var trial = Trial(kbit), intervals_since_loss = 0.0
+  trial.back_up(packets)
+  for (speed, turns) in changes {
+    trial.set_speed(speed)
+    crossing = trial.time_for(1500)
+    for _ in 0..turns {
+      lost = trial.stand(packets)
+
+      // An interval is at least two packets long, and has about √n drops after the nth.
+      expect lost <= trial.flow().counts.dropped_early.isqrt() / 2 + 2
+      if lost > 0 { intervals_since_loss = 0.0 }
+      expect intervals_since_loss < 1.0
+      intervals_since_loss += crossing.float_seconds() / (100ms + crossing * 2).float_seconds()
+    }
+  }
+}
+
+test "speeds that are set and taken back at once don't change when a pair loses packets" (
+  kbit: Kbit,
+  sent_before: u8,
+  slips: List<Speed>,
+) {
+  var trials = [Trial(kbit), Trial(kbit)]
+  for number in 0..400 {
+    if number == sent_before {
+      for speed in slips + [kbit] { trials[0].set_speed(speed) }
+    }
+
+    for edit trial in trials {
+      trial.send(1500)
+      trial.wait(trial.time_for(750))
+    }
+
+    // Scaling a time rounds it, which can move a drop to the turn before.
+    expect 0 <= trials[0].flow().counts.dropped_early - trials[1].flow().counts.dropped_early <= 1
   }
 }
 
