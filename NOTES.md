@@ -12,8 +12,9 @@ None.
    download filled the memory.
 5. Pausing for an instant never earns a heavy flow extra turns, and no pair gets 6,000 bytes ahead of
    one that's waiting, in what's sent in turns.
-6. A brief burst that fits in memory loses nothing.
-7. A flow that stays backed up loses packets more and more often, until it clears.
+6. A brief burst that fits in memory loses nothing, whatever speeds are set.
+7. A flow that stays backed up loses packets more and more often, until it clears, whatever speeds
+   are set.
 8. A packet that's first in its queue, and covered by its allowance, is never passed over for one
    that isn't covered.
 9. In any stretch of time, a pair sends no more from its allowance than its rate gives in that time,
@@ -36,8 +37,10 @@ None.
   do. The relay keeps its old speed meanwhile, even if the real line is slower.
 - It acts at once on all that goes by the speed: waiting packets, what counts as late, the interval,
   idle rounds and how much can be reserved. The packet that's on the line keeps its time.
-- Waiting packets that are part of a brief burst stay so, though a faster line's interval is
-  shorter.
+- Whether a packet is part of a brief burst goes by the interval when it arrives. A burst is over
+  once a packet has come too late for it, and no speed brings it back.
+- If a flow's burst is over and its next packet is late, all that it has waiting counts as late
+  after a lower speed, so the change doesn't clear it.
 - A backed-up flow owes as many early drops as it would have when the line is next free, and the
   time from then to its next drop is scaled to the new interval.
 - Unused time that hasn't yet ended a round keeps its worth in bytes.

@@ -201,16 +201,19 @@ divided among all the pairs, even idle ones and callers who are waiting for a pa
   even a light pair can lose them all.
 - A burst is all that a pair sends within an interval, beginning when it has 1,500 bytes or less
   waiting. None of it is dropped early or for room, whatever the pair lost before and whatever the
-  others do, as long as the pair's queue fits in the free memory or in an equal share. A change of
-  speed spares what has arrived of it. If the pair ends, what's still waiting is lost.
+  others do, as long as the pair's queue fits in the free memory or in an equal share. Each packet
+  goes by the interval when it arrives, and the first that comes too late ends the burst. If the pair
+  ends, what's still waiting is lost.
+- A change of speed neither cuts a burst nor brings back one that's over. If a pair's burst is over
+  and its next packet is late, that packet stays late.
 - A pair is backed up if its next packet came after its burst, is late, and has over 1,500 bytes
   behind it. Its first drop is then set for an interval later, unless its queue shrank by a quarter
   while that packet waited. If it's still backed up at its next turn after that time, it loses a
   packet. After the nth drop, the next is due an interval / √n later.
 
 That last rule is proved a packet at a time. The rate over a whole run is only tested, as are where
-n starts and moving the next drop's time when the speed changes. A lower speed can make waiting
-packets count as a burst again. Drops then stop, and those that fell due come all at once later.
+n starts and moving the next drop's time when the speed changes. So is the
+whole of what a backed-up pair sees: losses in every interval, a few at a time, whatever the speeds.
 
 **Callers**
 - A caller's partner is someone else who joined under the same name. No newcomer takes a seat, and

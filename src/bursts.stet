@@ -24,16 +24,15 @@ pub fn play_burst(edit scheduler: Scheduler, name: Str, first: Packet, events: [
   began_at = first.arrived_at
   scheduler.add(name, first)
 
-  // Whatever is part of the burst when the speed changes stays part of it.
-  var kept_until = MonotonicTime.distant_past()
+  // The burst is over once a packet comes too late for it, by the interval at that time.
+  var kept_until = began_at, is_over = false
   for event in events {
     invariant scheduler.flows.has(name) and scheduler.flows[name].codel.clear_at >= began_at
     invariant scheduler.flows[name].codel.spared_until >= kept_until
+    invariant is_over or scheduler.flows[name].codel.is_bursting
     invariant scheduler.flows[name].counts.cut_back() == earlier.cut_back()
 
-    if scheduler.flows[name].waiting.first() is some(next)
-        and next.arrived_at - began_at > scheduler.tuning.interval
-        and next.arrived_at > kept_until {
+    if scheduler.flows[name].waiting.first() is some(next) and next.arrived_at > kept_until {
       break
     }
 
@@ -41,6 +40,11 @@ pub fn play_burst(edit scheduler: Scheduler, name: Str, first: Packet, events: [
     match event {
       :arrival(sender, packet) => if packet.arrived_at >= began_at {
         if not fits(scheduler, name, sender, packet) { break }
+        if sender == name {
+          if packet.arrived_at - began_at > scheduler.tuning.interval { is_over = true }
+          if not is_over { kept_until = max(kept_until, packet.arrived_at) }
+        }
+
         scheduler.add(sender, packet)
       }
       :turn(now) => if now >= began_at { _ = scheduler.step(now) }
@@ -49,12 +53,8 @@ pub fn play_burst(edit scheduler: Scheduler, name: Str, first: Packet, events: [
       :unsent(sender) => scheduler.count_unsent(sender)
       :tidying => scheduler.release_spare_memory()
       :reserving(wanted, now) => _ = scheduler.reserve(wanted, now)
-      :setting_speed(speed, tuning, now, free_at) => {
-        ends_at = began_at + scheduler.tuning.interval
-        if scheduler.set_speed(speed, tuning, now, free_at) is none {
-          kept_until = max(kept_until, min(ends_at, now))
-        }
-      }
+      :setting_speed(speed, tuning, now, free_at) =>
+        _ = scheduler.set_speed(speed, tuning, now, free_at)
       :opening(other) => scheduler.open(other)
       :closing(other) => {
         if other == name { break }

@@ -31,8 +31,14 @@ pub type Codel {
   // The last time that the flow had no standing queue.
   pub readonly clear_at: MonotonicTime = MonotonicTime.distant_past(),
 
-  // What had arrived by this time was part of a burst when the interval changed.
+  // Whether all that has arrived since then is part of a burst.
+  pub readonly is_bursting: Bool = false,
+
+  // What had arrived by this time is part of a burst.
   pub readonly spared_until: MonotonicTime = MonotonicTime.distant_past(),
+
+  // What had arrived by this time was in a standing queue when the line slowed down.
+  pub readonly late_until: MonotonicTime = MonotonicTime.distant_past(),
   pub readonly next_drop_at: MonotonicTime? = none,
   pub readonly drops: Size = 0,
   last_drop_at: MonotonicTime = MonotonicTime.distant_past(),
@@ -42,12 +48,30 @@ pub fn Codel.new() -> Codel { Codel {} }
 
 pub fn Codel.mark_clear(edit self, now: MonotonicTime) {
   @clear_at = now
+  @is_bursting = true
+  @spared_until = max(@spared_until, now)
   @next_drop_at = none
 }
 
-// Call this when the interval changes, so that a shorter one can't cut a burst that's waiting.
-pub fn Codel.spare_burst(edit self, old_interval: Interval, now: MonotonicTime) {
-  @spared_until = max(@spared_until, min(@clear_at + old_interval, now))
+// Settles whether a packet is part of a burst as it arrives, so that no later speed can change
+// that.
+pub fn Codel.arrive(edit self, packet: Packet, interval: Interval) {
+  claim @is_bursting == (old @is_bursting and packet.arrived_at - @clear_at <= interval)
+  claim @spared_until
+    == if @is_bursting { max(old @spared_until, packet.arrived_at) } else { old @spared_until }
+
+  if packet.arrived_at - @clear_at > interval { @is_bursting = false }
+  if @is_bursting { @spared_until = max(@spared_until, packet.arrived_at) }
+}
+
+pub fn Codel.is_late(self, packet: Packet, tuning: Tuning, now: MonotonicTime) -> Bool {
+  now - packet.arrived_at >= tuning.target or packet.arrived_at <= @late_until
+}
+
+// Call this when the line slows down, with the old tuning. A standing queue's oldest packets waited
+// on the faster line, so by the new target they'd be on time, and the whole queue would be a burst.
+pub fn Codel.keep_late(edit self, oldest: Packet, tuning: Tuning, now: MonotonicTime) {
+  if not @is_bursting and @is_late(oldest, tuning, now) { @late_until = now }
 }
 
 // Scales the time between `pivot` and the next drop to a new interval. If that time stayed as it
@@ -66,9 +90,8 @@ pub fn Codel.should_drop(
   now: MonotonicTime,
 ) -> Bool {
   claim result
-    == (now - packet.arrived_at >= tuning.target
+    == ((old self).is_late(packet, tuning, now)
       and behind > 1500
-      and packet.arrived_at - old @clear_at > tuning.interval
       and packet.arrived_at > old @spared_until
       and (old @next_drop_at) is some(due_at)
       and now >= due_at)
@@ -83,11 +106,10 @@ pub fn Codel.should_drop(
 
   // A flow that's backed up past its burst, and isn't draining, gets a time for its first drop.
   // That's never put off, and only clearing calls it off.
-  claim if now - packet.arrived_at < tuning.target or behind <= 1500 {
+  claim if not (old self).is_late(packet, tuning, now) or behind <= 1500 {
     @clear_at == now and @next_drop_at is none
   } else if not result {
-    is_past_burst =
-      packet.arrived_at - old @clear_at > tuning.interval and packet.arrived_at > old @spared_until
+    is_past_burst = packet.arrived_at > old @spared_until
     if is_past_burst and behind > packet.ahead * 3 / 4 and (old @next_drop_at) is none {
       @clear_at == old @clear_at and @next_drop_at == now + tuning.interval
     } else {
@@ -95,12 +117,11 @@ pub fn Codel.should_drop(
     }
   }
 
-  if now - packet.arrived_at < tuning.target or behind <= max_cost {
+  if not @is_late(packet, tuning, now) or behind <= max_cost {
     @mark_clear(now)
     return false
   }
 
-  if packet.arrived_at - @clear_at <= tuning.interval { return false }
   if packet.arrived_at <= @spared_until { return false }
   due_at = @next_drop_at else {
     if is_draining(packet, behind) { return false }

@@ -13,13 +13,19 @@ fn Codel.drop_times(
   var times = List<Int>()
   for ms in from_ms..to_ms {
     now = start + ms * 1ms
-    if @should_drop(packet_costing(100, now - wait), behind, usual, now) { times.push(ms) }
+    packet = packet_costing(100, now - wait)
+    @arrive(packet, usual.interval)
+    if @should_drop(packet, behind, usual, now) { times.push(ms) }
   }
 
   times
 }
 
-fn clear_codel() -> Codel { Codel { clear_at: start } }
+fn clear_codel() -> Codel {
+  var codel = Codel()
+  codel.mark_clear(start)
+  codel
+}
 
 test "a standing queue is dropped from more and more often" {
   var codel = clear_codel()
@@ -55,13 +61,35 @@ test "the clock doesn't start while the queue shrinks by a quarter in each packe
 test "a shorter interval spares a burst's packets that had arrived, and no others" {
   (changed_at, last_spared) = each((50ms, 100ms), (250ms, 250ms), (900ms, 300ms))
   var codel = clear_codel()
-  codel.spare_burst(300ms, start + changed_at)
-  codel.spare_burst(usual.interval, start + 1s)
+  for ms in 0..1000 {
+    interval: Interval = if ms * 1ms <= changed_at { 300ms } else { usual.interval }
+    codel.arrive(packet_costing(100, start + ms * 1ms), interval)
+  }
+
   for late_by in [0us, 1us] {
     packet = packet_costing(100, start + last_spared + late_by)
     expect not codel.should_drop(packet, behind: 9000, usual, start + 2s)
     expect (codel.next_drop_at is none) == (late_by == 0us)
   }
+}
+
+test "a longer interval extends a burst, unless a packet has already come too late for it" {
+  (second_at, last_spared) = each((100ms, 200ms), (101ms, 0ms))
+  var codel = clear_codel()
+  codel.arrive(packet_costing(100, start + second_at), usual.interval)
+  codel.arrive(packet_costing(100, start + 200ms), interval: 300ms)
+  expect codel.spared_until == start + last_spared
+}
+
+test "a slower line clears a flow only if its next packet was on time" {
+  (wait, is_cleared) = each((4ms, true), (5ms, false))
+  var codel = clear_codel()
+  packet = packet_costing(100, start + 1s)
+  now = packet.arrived_at + wait
+  codel.arrive(packet, usual.interval)
+  codel.keep_late(packet, usual, now)
+  expect not codel.should_drop(packet, behind: 9000, tuning_for(120, 100ms), now)
+  expect (codel.clear_at == now) == is_cleared
 }
 
 test "the time to the next drop is scaled to a new interval, even if it's overdue" {

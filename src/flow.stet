@@ -59,25 +59,23 @@ pub spec fn Flow.is_rest_of(self, earlier: [Packet]) -> Bool {
   @queue().size <= earlier.size and @queue() == earlier[earlier.size - @queue().size..]
 }
 
-// Whether the next packet came more than an interval after the flow was last clear, and wasn't
-// part of a burst when the interval changed.
-pub spec fn Flow.is_past_burst(self, tuning: Tuning) -> Bool {
-  @queue().first() is some(next)
-    and next.arrived_at - @codel.clear_at > tuning.interval
-    and next.arrived_at > @codel.spared_until
+// Whether there's a next packet, and it's no part of a burst.
+pub spec fn Flow.is_past_burst(self) -> Bool {
+  @queue().first() is some(next) and next.arrived_at > @codel.spared_until
 }
 
 pub fn Flow.new() -> Flow { Flow {} }
 
 // The credit never grows here, even if the queue was empty. Topping it up, as the usual FQ-CoDel
 // does, would reward a pause.
-pub fn Flow.push(edit self, take packet: Packet) {
+pub fn Flow.push(edit self, take packet: Packet, interval: Interval) {
   proved require @held <= max_memory
   claim @queue() == (old self).queue() + [packet]
-  claim if old @held <= 1500 { @codel.clear_at == packet.arrived_at } else { @codel == old @codel }
+  claim @codel.clear_at == if old @held <= 1500 { packet.arrived_at } else { old @codel.clear_at }
 
   // One packet isn't a standing queue, however long the other flows keep it waiting for its turn.
   if @held <= max_cost { @codel.mark_clear(packet.arrived_at) }
+  @codel.arrive(packet, interval)
 
   // Saved credit is only for small packets, or each new download would begin with two turns.
   if @held == 0 and packet.cost() > small_cost { @credit = min(@credit, turn_size) }
@@ -119,15 +117,13 @@ pub fn Flow.serve(edit self, payment: Payment, tuning: Tuning, now: MonotonicTim
     else => old @streak
   }
 
-  // A packet that came within an interval of the flow being clear is never dropped early.
-  claim if (old self).queue()[0].arrived_at - old @codel.clear_at <= tuning.interval {
-    result is not none
-  }
+  // A packet that's part of a burst is never dropped early.
+  claim if not (old self).is_past_burst() { result is not none }
 
   // A flow that's backed up has a drop coming, unless it has been draining ever since its burst.
   // It loses the packet once that's due.
-  claim if (old self).is_past_burst(tuning)
-      and now - (old self).queue()[0].arrived_at >= tuning.target
+  claim if (old self).is_past_burst()
+      and (old @codel).is_late((old self).queue()[0], tuning, now)
       and @held > 1500 {
     (@codel.next_drop_at is none)
         == ((old @codel.next_drop_at) is none and is_draining((old self).queue()[0], @held))
@@ -163,15 +159,18 @@ pub fn Flow.serve(edit self, payment: Payment, tuning: Tuning, now: MonotonicTim
 }
 
 // `free_at` is when the line will have finished the packet that it's carrying.
-pub fn Flow.change_interval(
+pub fn Flow.retune(
   edit self,
-  from: Interval,
-  to: Interval,
+  from: Tuning,
+  to: Tuning,
   now: MonotonicTime,
   free_at: MonotonicTime,
 ) {
-  @codel.spare_burst(from, now)
-  @codel.rescale(from, to, pivot: max(now, free_at))
+  if to.target > from.target and @waiting.first() is some(oldest) {
+    @codel.keep_late(oldest, from, now)
+  }
+
+  @codel.rescale(from.interval, to.interval, pivot: max(now, free_at))
 }
 
 pub fn Flow.drop_oldest(edit self, reason: DropReason) {

@@ -71,19 +71,24 @@ pub fn Scheduler.set_speed(
       and (flow.codel.next_drop_at is none) == (was.codel.next_drop_at is none)
   }
 
-  // It spares what has arrived of each flow's burst, and nothing more.
-  claim if result is none {
-    every name, was in old @flows {
-      @flows[name].codel.spared_until
-        == max(was.codel.spared_until, min(was.codel.clear_at + old @tuning.interval, now))
+  // It neither cuts a burst that's waiting, nor makes a burst of packets that came after one.
+  claim every name, was in old @flows {
+    @flows[name].codel.spared_until == was.codel.spared_until
+      and @flows[name].codel.is_bursting == was.codel.is_bursting
+  }
+
+  // If a flow's next packet is late, and its burst is over, no speed makes that packet on time.
+  claim every name, was in old @flows {
+    if not was.codel.is_bursting
+        and was.queue().first() is some(next)
+        and next.arrived_at <= now
+        and was.codel.is_late(next, old @tuning, now) {
+      @flows[name].codel.is_late(next, @tuning, now)
     }
   }
 
   if @reservations.set_line_speed(speed) is some(refusal) { return refusal }
-  for _, edit flow in @flows {
-    flow.change_interval(@tuning.interval, tuning.interval, now, free_at)
-  }
-
+  for _, edit flow in @flows { flow.retune(@tuning, tuning, now, free_at) }
   @tuning = tuning
   none
 }
@@ -152,19 +157,34 @@ pub fn Scheduler.add(edit self, name: Str, take packet: Packet) {
   // The dropping stops as soon as there's room.
   claim @held == old @held + packet.cost() or @held > @memory - 1500
 
-  // A flow with no more than one full packet waiting is clear, so this may begin a burst.
+  // A flow with no more than one full packet waiting is clear, so this may begin a burst. That
+  // lasts until a packet comes more than an interval after the flow was last clear.
   claim every other, flow in old @flows {
-    if other == name and flow.held <= 1500 {
-      @flows[other].codel.clear_at == packet.arrived_at
-        and @flows[other].codel.spared_until == flow.codel.spared_until
+    codel = @flows[other].codel
+    if other != name {
+      codel == flow.codel
+    } else if flow.held <= 1500 {
+      codel.clear_at == packet.arrived_at
+        and codel.is_bursting
+        and codel.spared_until == max(flow.codel.spared_until, packet.arrived_at)
     } else {
-      @flows[other].codel == flow.codel
+      codel.clear_at == flow.codel.clear_at
+        and codel.next_drop_at == flow.codel.next_drop_at
+        and codel.drops == flow.codel.drops
+        and codel.is_bursting
+          == (flow.codel.is_bursting and packet.arrived_at - codel.clear_at <= @tuning.interval)
+        and codel.spared_until
+          == if codel.is_bursting {
+            max(flow.codel.spared_until, packet.arrived_at)
+          } else {
+            flow.codel.spared_until
+          }
     }
   }
 
   edit flow = open_flow(edit @flows, name)
   @held += packet.cost()
-  flow.push(packet)
+  flow.push(packet, @tuning.interval)
   spec offered = @flows
   spec offered_bytes = @held
   spec share = @memory / @flows.size
@@ -371,13 +391,15 @@ pub fn Scheduler.step(edit self, now: MonotonicTime) -> Step {
     }
   }
 
+  // It ends no burst.
   claim every name, flow in old @flows {
-    @flows[name].codel.spared_until == flow.codel.spared_until
+    @flows[name].codel.spared_until >= flow.codel.spared_until
+      and if flow.codel.is_bursting { @flows[name].codel.is_bursting }
   }
 
   // A flow loses nothing while the packet at its front is part of a burst.
   claim every name, flow in old @flows {
-    if not flow.is_past_burst(@tuning) { @flows[name].counts.cut_back() == flow.counts.cut_back() }
+    if not flow.is_past_burst() { @flows[name].counts.cut_back() == flow.counts.cut_back() }
   }
 
   claim every name, flow in old @flows {
