@@ -53,6 +53,44 @@ test "a reserved call beside seven downloads loses nothing, and waits 27 ms at m
   })
 }
 
+// Both callers talk for 25 s beside seven downloads, and one sends a burst after 5 s.
+fn report_of_call_with_burst(burst: Int, gap_ms: Int) -> Report {
+  call = Pair("call")
+  downloads = List.filled_by(7, number => Pair("download-{number}"))
+  for ms in 0..25_000 by 10 {
+    if ms % 100 == 0 {
+      for download in downloads { download.sender.send(ms) }
+    }
+
+    if ms % gap_ms == 0 {
+      call.sender.send(ms, cost_of(172))
+      call.receiver.send(ms, cost_of(172))
+    }
+
+    if ms == 5000 {
+      for _ in 0..burst { call.sender.send(ms) }
+    }
+
+    wait(10ms)
+  }
+
+  wait(5s)
+  Report.fetch()
+}
+
+test "a reserved call isn't cut back for one burst" {
+  burst = each(50, 10)
+  with_exact_times("--kbit 512 --reserve call=170", () => {
+    expect report_of_call_with_burst(burst, gap_ms: 20).count("call", "delivered") == 2500 + burst
+  })
+}
+
+test "a call that's well over its reserved rate loses packets early" {
+  with_exact_times("--kbit 512 --reserve call=170", () => {
+    expect report_of_call_with_burst(50, gap_ms: 10).count("call", "early") > 0
+  })
+}
+
 test "a reserved download gets its rate and a share of the rest, and leaves what it doesn't use" {
   rates = each([224, 96, 96, 96], [0, 171, 171, 171])
   with_exact_times("--kbit 512 --reserve big=128", () => {
