@@ -6,10 +6,12 @@ import ./flow { Flow }
 import ./line { Speed }
 import ./packet { Cost }
 import ./pairs { Seat }
+import ./reservations { Reservation }
 
 type Kbit = Int where 32 <= it <= 4000
 type SmallCost = Int where 60 <= it <= 300
 type FullPackets = Int where 5 <= it <= 300
+type StandingQueue = Int where 20 <= it <= 100
 
 // A download sends packets of these sizes, over and over.
 type Costs = List<Cost> where 1 <= it.size <= 3
@@ -117,6 +119,67 @@ test "after one burst, a pair that keeps its queue standing is soon dropped from
   expect trial.flow().counts.dropped_early > 0
 }
 
+type PercentOfLine = Int where 10 <= it <= 75
+type PercentSpare = Int where 0 <= it <= 90
+
+// Reserves this much of the line for our pair, and returns the rate.
+fn Trial.reserve(edit self, percent: PercentOfLine) -> Int {
+  kbit = @bottleneck.line.speed * percent / 100
+  expect @bottleneck.reserve(Reservation { name: "ours", kbit }, @now) is none
+  kbit
+}
+
+// Sends bunches of packets at this rate.
+fn Trial.talk(edit self, bunches: Int, packets: Int, cost: Cost, kbit: Int) {
+  for _ in 0..bunches {
+    for _ in 0..packets { @send(cost) }
+    @wait((packets * cost * 8000).ceil_div(kbit) * 1us)
+  }
+}
+
+// The allowance starts empty, so the pair may already have a queue when its burst comes.
+test "a pair that keeps within its reserved rate loses nothing to one burst, whenever that comes" (
+  kbit: Kbit,
+  percent: PercentOfLine,
+  spare: PercentSpare,
+  downloads: FewDownloads,
+  cost: Cost,
+  is_bunched: Bool,
+  sent_before: u8,
+  burst: FullPackets,
+  is_spread: Bool,
+) {
+  var trial = Trial(kbit)
+  trial.start_downloads(downloads)
+  pace = (trial.reserve(percent) * (100 - spare)).ceil_div(100)
+  packets = if is_bunched { 3000 / cost } else { 1 }
+  trial.talk(sent_before, packets, cost, pace)
+  for _ in 0..burst {
+    trial.send(1500)
+    if is_spread { trial.wait(100ms / burst) }
+  }
+
+  trial.talk(burst * 3000 / (packets * cost), packets, cost, pace)
+  while trial.flow().held > 0 { trial.wait(100ms) }
+  expect trial.flow().counts.delivered == trial.flow().counts.received
+}
+
+test "a reserved pair that keeps its queue standing, beyond its rate, is still dropped from" (
+  kbit: Kbit,
+  percent: PercentOfLine,
+  downloads: FewDownloads,
+  packets: StandingQueue,
+) {
+  var trial = Trial(kbit)
+  trial.start_downloads(downloads)
+  _ = trial.reserve(percent)
+
+  // Only its turns are beyond its rate. A full allowance is 25 of them at most, and it has one in
+  // every 24 packets or less.
+  for _ in 0..1000 { _ = trial.stand(packets) }
+  expect trial.flow().counts.dropped_early > 0
+}
+
 type SomeDownloads = Int where 2 <= it <= 20
 
 test "a call within half its share waits for one packet at most, whenever downloads start" (
@@ -140,7 +203,6 @@ test "a call within half its share waits for one packet at most, whenever downlo
 
 type VoiceCost = Int where 33 <= it <= 400
 type Callers = Int where 1 <= it <= 2
-type PercentSpare = Int where 0 <= it <= 90
 
 // It starts after this many of the call's packets.
 data Download { costs: Costs, starts_after: u8 }
@@ -248,7 +310,6 @@ fn Trial.back_up(edit self, packets: Int = 50) {
   while @flow().counts.dropped_early < 5 { _ = @stand(packets) }
 }
 
-type StandingQueue = Int where 20 <= it <= 100
 type SlowKbit = Int where 1 <= it <= 4000
 type Turns = Int where 0 <= it <= 40
 type Changes = List<(SlowKbit, Turns)> where it.size <= 6
