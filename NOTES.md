@@ -12,9 +12,10 @@ None.
    download filled the memory.
 5. Pausing for an instant never earns a heavy flow extra turns, and no pair gets 6,000 bytes ahead of
    one that's waiting, in what's sent in turns.
-6. A brief burst that fits in memory loses nothing, whatever speeds are set.
-7. A flow that stays backed up loses packets more and more often, until it clears, whatever speeds
-   are set.
+6. A brief burst that fits in memory loses nothing, whatever speeds are set. A pair that keeps
+   within its reserved rate, apart from one such burst, loses nothing early.
+7. Any other flow that stays backed up loses packets more and more often, until it clears, whatever
+   speeds are set.
 8. A packet that's first in its queue, and covered by its allowance, is never passed over for one
    that isn't covered.
 9. In any stretch of time, a pair sends no more from its allowance than its rate gives in that time,
@@ -86,6 +87,11 @@ None.
   longer. Early drops begin an interval after a flow's first burst has left, if it's still late.
   They're held off for as long as its queue shrinks by a quarter in each packet's wait. A second
   burst that comes before the flow has cleared isn't spared.
+- A pair keeps within its reserved rate while a second allowance, full when the pair was last clear,
+  could pay for each packet as it arrives. The first that it couldn't begins the one burst. That
+  lasts an interval, and then the allowance is full again.
+- A pair that has gone over its rate, or has sent anything without one, counts as over until it's
+  clear. If a drop was held back for its rate, it comes at the pair's next turn.
 - A flow that backs up again within 16 intervals of a drop still keeps its burst. Its drops then
   come as often as they did at half its earlier count.
 - Nothing is dropped early unless more than 1,500 bytes of its flow are waiting behind it.

@@ -117,8 +117,12 @@ the name gets its rate, so choose one that's hard to guess.
 
 A reservation earns an allowance of bytes at its rate, and can save up 3,000 or a tenth of a
 second's worth, whichever is more. A packet that the allowance covers goes ahead of all others. The
-pair takes its turns as well, and the others get whatever it doesn't use. If it stays backed up, it
-loses packets like any other.
+pair takes its turns as well, and the others get whatever it doesn't use.
+
+A pair that keeps within its rate, apart from one brief burst, loses nothing early, however slowly
+its queue drains. Its packets may come in bunches of up to a full allowance. Any other pair keeps
+the burst itself, but what it sends next is only spared while its queue shrinks by a quarter in each
+packet's wait. So it has to slow down to three quarters of what the line gives it, or less.
 
 To work out a call's rate, add 33 bytes to each payload: 5 for `send `, and 28 for the headers.
 
@@ -206,10 +210,14 @@ divided among all the pairs, even idle ones and callers who are waiting for a pa
   ends, what's still waiting is lost.
 - A change of speed neither cuts a burst nor brings back one that's over. If a pair's burst is over
   and its next packet is late, that packet stays late.
+- Each packet is set against its name's reserved rate, and a pair with none is always over it. A pair
+  loses nothing early until it's found to be over. That one which keeps within its rate, apart from
+  one burst, is never found so is only tested.
 - A pair is backed up if its next packet came after its burst, is late, and has over 1,500 bytes
   behind it. Its first drop is then set for an interval later, unless its queue shrank by a quarter
   while that packet waited. If it's still backed up at its next turn after that time, it loses a
-  packet. After the nth drop, the next is due an interval / √n later.
+  packet, unless it's within a reserved rate. After the nth drop, the next is due an interval / √n
+  later.
 
 That last rule is proved a packet at a time. The rate over a whole run is only tested, as are where
 n starts and moving the next drop's time when the speed changes. So is the

@@ -27,6 +27,10 @@ pub fn Allowance.new(kbit: Speed, now: MonotonicTime) -> Allowance {
   Allowance { kbit, counted_at: now }
 }
 
+pub fn Allowance.full(kbit: Speed, now: MonotonicTime) -> Allowance {
+  Allowance { kbit, millibits: ceiling(kbit), counted_at: now }
+}
+
 pub fn Allowance.millibits_at(self, now: MonotonicTime) -> Size {
   // It grows steadily, up to 3,000 bytes or a tenth of a second's worth.
   claim result == min(

@@ -1,9 +1,12 @@
 // Decides when to drop early from a flow that keeps a standing queue. It's CoDel (RFC 8289), except
 // that the clock only starts once the flow's first burst has left, and its queue isn't draining by
 // itself. On a slow line a burst can take many intervals to drain, and makes all that follows it
-// late, though its sender slowed down long ago.
+// late, though its sender slowed down long ago. A flow that keeps within its reserved rate isn't
+// dropped from at all, since its queue has to drain in the end.
 import ./line { Speed, crossing_time }
+import ./meter { Meter }
 import ./packet { Packet, max_cost }
+import ./reservations { Rate }
 
 pub type Interval = Duration where 1ms <= it <= 1m
 
@@ -39,6 +42,10 @@ pub type Codel {
 
   // What had arrived by this time was in a standing queue when the line slowed down.
   pub readonly late_until: MonotonicTime = MonotonicTime.distant_past(),
+
+  // It has been given all that has arrived since the flow was clear.
+  pub readonly meter: Meter = Meter(),
+
   pub readonly next_drop_at: MonotonicTime? = none,
   pub readonly drops: Size = 0,
   last_drop_at: MonotonicTime = MonotonicTime.distant_past(),
@@ -50,18 +57,20 @@ pub fn Codel.mark_clear(edit self, now: MonotonicTime) {
   @clear_at = now
   @is_bursting = true
   @spared_until = max(@spared_until, now)
+  @meter = Meter()
   @next_drop_at = none
 }
 
 // Settles whether a packet is part of a burst as it arrives, so that no later speed can change
 // that.
-pub fn Codel.arrive(edit self, packet: Packet, interval: Interval) {
+pub fn Codel.arrive(edit self, packet: Packet, reserved: Rate, interval: Interval) {
   claim @is_bursting == (old @is_bursting and packet.arrived_at - @clear_at <= interval)
   claim @spared_until
     == if @is_bursting { max(old @spared_until, packet.arrived_at) } else { old @spared_until }
 
   if packet.arrived_at - @clear_at > interval { @is_bursting = false }
   if @is_bursting { @spared_until = max(@spared_until, packet.arrived_at) }
+  @meter.add(packet, reserved, interval)
 }
 
 pub fn Codel.is_late(self, packet: Packet, tuning: Tuning, now: MonotonicTime) -> Bool {
@@ -94,7 +103,8 @@ pub fn Codel.should_drop(
       and behind > 1500
       and packet.arrived_at > old @spared_until
       and (old @next_drop_at) is some(due_at)
-      and now >= due_at)
+      and now >= due_at
+      and old @meter.is_over_rate)
 
   // Each drop brings the next one closer.
   claim if result {
@@ -105,13 +115,15 @@ pub fn Codel.should_drop(
   }
 
   // A flow that's backed up past its burst, and isn't draining, gets a time for its first drop.
-  // That's never put off, and only clearing calls it off.
+  // That's only put off while it keeps within its reserved rate, and only clearing calls it off.
   claim if not (old self).is_late(packet, tuning, now) or behind <= 1500 {
     @clear_at == now and @next_drop_at is none
   } else if not result {
     is_past_burst = packet.arrived_at > old @spared_until
     if is_past_burst and behind > packet.ahead * 3 / 4 and (old @next_drop_at) is none {
       @clear_at == old @clear_at and @next_drop_at == now + tuning.interval
+    } else if is_past_burst and (old @next_drop_at) is some(due_at) and now >= due_at {
+      self == Codel { ..old self, next_drop_at: now }
     } else {
       self == old self
     }
@@ -132,6 +144,12 @@ pub fn Codel.should_drop(
   }
 
   if now < due_at { return false }
+  if not @meter.is_over_rate {
+    // Drops don't add up meanwhile, or they'd all come at once if it went over.
+    @next_drop_at = now
+    return false
+  }
+
   @drops += 1
   @last_drop_at = now
   @next_drop_at = due_at + gap_after(@drops, tuning.interval)

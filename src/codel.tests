@@ -9,12 +9,13 @@ fn Codel.drop_times(
   to_ms: Int,
   wait: Duration,
   behind: Int = 9000,
+  reserved: Rate = 0,
 ) -> List<Int> {
   var times = List<Int>()
   for ms in from_ms..to_ms {
     now = start + ms * 1ms
     packet = packet_costing(100, now - wait)
-    @arrive(packet, usual.interval)
+    @arrive(packet, reserved, usual.interval)
     if @should_drop(packet, behind, usual, now) { times.push(ms) }
   }
 
@@ -50,6 +51,12 @@ test "dropping stops when the flow clears, and resumes sooner only if it soon ba
   expect times[0] == clear_until + 205 and times[1] - times[0] == second_gap
 }
 
+test "a flow's drops wait while it keeps within its reserved rate, and don't add up meanwhile" {
+  var codel = clear_codel()
+  expect codel.drop_times(0, 9000, wait: 5ms, reserved: 800).is_empty()
+  expect codel.drop_times(9000, 9200, wait: 5ms) == [9000, 9099, 9170]
+}
+
 test "the clock doesn't start while the queue shrinks by a quarter in each packet's wait" {
   (behind, is_started) = each((7500, false), (7501, true))
   var codel = clear_codel()
@@ -63,7 +70,7 @@ test "a shorter interval spares a burst's packets that had arrived, and no other
   var codel = clear_codel()
   for ms in 0..1000 {
     interval: Interval = if ms * 1ms <= changed_at { 300ms } else { usual.interval }
-    codel.arrive(packet_costing(100, start + ms * 1ms), interval)
+    codel.arrive(packet_costing(100, start + ms * 1ms), reserved: 0, interval)
   }
 
   for late_by in [0us, 1us] {
@@ -76,8 +83,8 @@ test "a shorter interval spares a burst's packets that had arrived, and no other
 test "a longer interval extends a burst, unless a packet has already come too late for it" {
   (second_at, last_spared) = each((100ms, 200ms), (101ms, 0ms))
   var codel = clear_codel()
-  codel.arrive(packet_costing(100, start + second_at), usual.interval)
-  codel.arrive(packet_costing(100, start + 200ms), interval: 300ms)
+  codel.arrive(packet_costing(100, start + second_at), reserved: 0, usual.interval)
+  codel.arrive(packet_costing(100, start + 200ms), reserved: 0, interval: 300ms)
   expect codel.spared_until == start + last_spared
 }
 
@@ -86,7 +93,7 @@ test "a slower line clears a flow only if its next packet was on time" {
   var codel = clear_codel()
   packet = packet_costing(100, start + 1s)
   now = packet.arrived_at + wait
-  codel.arrive(packet, usual.interval)
+  codel.arrive(packet, reserved: 0, usual.interval)
   codel.keep_late(packet, usual, now)
   expect not codel.should_drop(packet, behind: 9000, tuning_for(120, 100ms), now)
   expect (codel.clear_at == now) == is_cleared

@@ -1,7 +1,9 @@
 // One pair's queue. Packets join it at the back, and only ever leave from the front.
 import ./codel { Codel, Interval, Tuning, is_draining }
 import ./counts { Counts, DropReason }
+import ./meter { Meter }
 import ./packet { Packet, max_cost, max_memory }
+import ./reservations { Rate }
 
 // The bytes that each flow is granted in a round. It's enough for any one packet.
 pub const turn_size = max_cost
@@ -68,14 +70,16 @@ pub fn Flow.new() -> Flow { Flow {} }
 
 // The credit never grows here, even if the queue was empty. Topping it up, as the usual FQ-CoDel
 // does, would reward a pause.
-pub fn Flow.push(edit self, take packet: Packet, interval: Interval) {
+pub fn Flow.push(edit self, take packet: Packet, reserved: Rate, interval: Interval) {
   proved require @held <= max_memory
   claim @queue() == (old self).queue() + [packet]
   claim @codel.clear_at == if old @held <= 1500 { packet.arrived_at } else { old @codel.clear_at }
+  claim if reserved == 0 { @codel.meter.is_over_rate }
+  claim Meter.add(packet: packet, reserved: reserved, interval: interval) called
 
   // One packet isn't a standing queue, however long the other flows keep it waiting for its turn.
   if @held <= max_cost { @codel.mark_clear(packet.arrived_at) }
-  @codel.arrive(packet, interval)
+  @codel.arrive(packet, reserved, interval)
 
   // Saved credit is only for small packets, or each new download would begin with two turns.
   if @held == 0 and packet.cost() > small_cost { @credit = min(@credit, turn_size) }
@@ -117,17 +121,22 @@ pub fn Flow.serve(edit self, payment: Payment, tuning: Tuning, now: MonotonicTim
     else => old @streak
   }
 
-  // A packet that's part of a burst is never dropped early.
-  claim if not (old self).is_past_burst() { result is not none }
+  // Nothing is dropped early from a burst, or from a flow that keeps within its reserved rate.
+  claim if not (old self).is_past_burst() or not old @codel.meter.is_over_rate {
+    result is not none
+  }
 
   // A flow that's backed up has a drop coming, unless it has been draining ever since its burst.
-  // It loses the packet once that's due.
+  // It loses the packet once that's due, if it's over any reserved rate.
   claim if (old self).is_past_burst()
       and (old @codel).is_late((old self).queue()[0], tuning, now)
       and @held > 1500 {
     (@codel.next_drop_at is none)
         == ((old @codel.next_drop_at) is none and is_draining((old self).queue()[0], @held))
-      and (result is none) == ((old @codel.next_drop_at) is some(due_at) and now >= due_at)
+      and (result is none)
+        == ((old @codel.next_drop_at) is some(due_at)
+          and now >= due_at
+          and old @codel.meter.is_over_rate)
   } else {
     result is not none
   }

@@ -75,6 +75,7 @@ pub fn Scheduler.set_speed(
   claim every name, was in old @flows {
     @flows[name].codel.spared_until == was.codel.spared_until
       and @flows[name].codel.is_bursting == was.codel.is_bursting
+      and @flows[name].codel.meter == was.codel.meter
   }
 
   // If a flow's next packet is late, and its burst is over, no speed makes that packet on time.
@@ -182,9 +183,19 @@ pub fn Scheduler.add(edit self, name: Str, take packet: Packet) {
     }
   }
 
+  // The packet is set against its own name's rate. A name with none is always over it.
+  claim before Flow.push(_, queued, reserved, interval) {
+    queued == packet
+      and reserved == (old @reservations).kbit_of(name)
+      and interval == old @tuning.interval
+  }
+
+  claim if (old @reservations).kbit_of(name) == 0 { @flows[name].codel.meter.is_over_rate }
+
   edit flow = open_flow(edit @flows, name)
   @held += packet.cost()
-  flow.push(packet, @tuning.interval)
+  flow.push(packet, @reservations.kbit_of(name), @tuning.interval)
+  prove @held == @flows.values().sum(each => each.held)
   spec offered = @flows
   spec offered_bytes = @held
   spec share = @memory / @flows.size
@@ -397,9 +408,12 @@ pub fn Scheduler.step(edit self, now: MonotonicTime) -> Step {
       and if flow.codel.is_bursting { @flows[name].codel.is_bursting }
   }
 
-  // A flow loses nothing while the packet at its front is part of a burst.
+  // A flow loses nothing while the packet at its front is part of a burst, or while it keeps within
+  // its reserved rate.
   claim every name, flow in old @flows {
-    if not flow.is_past_burst() { @flows[name].counts.cut_back() == flow.counts.cut_back() }
+    if not flow.is_past_burst() or not flow.codel.meter.is_over_rate {
+      @flows[name].counts.cut_back() == flow.counts.cut_back()
+    }
   }
 
   claim every name, flow in old @flows {

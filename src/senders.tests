@@ -174,9 +174,9 @@ test "a reserved pair that keeps its queue standing, beyond its rate, is still d
   trial.start_downloads(downloads)
   _ = trial.reserve(percent)
 
-  // Only its turns are beyond its rate. A full allowance is 25 of them at most, and it has one in
-  // every 24 packets or less.
-  for _ in 0..1000 { _ = trial.stand(packets) }
+  // Only its turns are beyond its rate, and it has one in every 24 packets or less. It may be a
+  // full allowance ahead both before and after a burst, and each of those is 25 turns at most.
+  for _ in 0..1400 { _ = trial.stand(packets) }
   expect trial.flow().counts.dropped_early > 0
 }
 
