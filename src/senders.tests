@@ -325,10 +325,11 @@ test "a backed-up pair loses packets in every interval, a few at a time, whateve
     trial.set_speed(speed)
     crossing = trial.time_for(1500)
     for _ in 0..turns {
-      lost = trial.stand(packets)
-
-      // An interval is at least two packets long, and has about √n drops after the nth.
-      expect lost <= trial.flow().counts.dropped_early.isqrt() / 2 + 2
+      // An interval is at least two packets long, and has about √n drops after the nth. The queue
+      // grows with that, or the drops themselves would clear it.
+      most = trial.flow().counts.dropped_early.isqrt() / 2 + 2
+      lost = trial.stand(packets + 2 * most)
+      expect lost <= most
       if lost > 0 { intervals_since_loss = 0.0 }
       expect intervals_since_loss < 1.0
       intervals_since_loss += crossing.float_seconds() / (100ms + crossing * 2).float_seconds()
