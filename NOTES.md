@@ -8,8 +8,8 @@ None.
 2. Every packet of mine is counted as delivered, dropped or waiting.
 3. Packets are never relayed faster than the line, which is never left idle while they wait. A new
    speed holds from the next packet on.
-4. In what's sent in turns, my call goes ahead of a download. It doesn't lose packets because a
-   download filled the memory.
+4. In what's sent in turns, my call, within its share, goes ahead of a download. It doesn't lose
+   packets because a download filled the memory, and nor does any pair within an equal share of it.
 5. Pausing for an instant never earns a heavy flow extra turns, and no pair gets 6,000 bytes ahead of
    one that's waiting, in what's sent in turns.
 6. A brief burst that fits in memory loses nothing, whatever speeds are set. A pair that keeps
@@ -95,8 +95,11 @@ None.
 - A flow that backs up again within 16 intervals of a drop still keeps its burst. Its drops then
   come as often as they did at half its earlier count.
 - Nothing is dropped early unless more than 1,500 bytes of its flow are waiting behind it.
-- When memory overflows, the pair that holds the most loses its oldest packets. With the tiniest
-  packets, the process takes about five times `--memory`.
+- When memory overflows, one of the pairs that hold more than an equal share loses its oldest
+  packets. It's the one with the most, counting both what it holds and its excess.
+- A pair's excess is what has arrived for it, up to 12,000 bytes. It goes down by what the pair's
+  allowance pays for, and at the line's speed, in equal parts among the pairs that have any.
+- With the tiniest packets, the process takes about five times `--memory`.
 
 **Callers**
 - Anyone who can reach the relay may pair up, and a pair's name is its only secret. Shares go to

@@ -62,6 +62,20 @@ The call gets through a long round on credit that it has saved. That takes a mom
 One that joins a busy line only saves what it leaves of its share, so near the margin it can lag for
 its first several seconds. A [reservation](#reserving-a-rate) avoids both limits.
 
+## When memory is full
+
+Room is made by a pair that holds more than an equal share of `--memory`. Of those, it's the one
+with the most, counting what it holds and up to 12,000 bytes that it has sent beyond its share of
+the line. So a light pair keeps its packets even if each download holds only one.
+
+That has limits once a share is less than what the light pair has waiting. It can still lose one:
+- if every other pair is within its share of the memory, as downloads of small packets can be
+- before the downloads have sent more than their share of the line, or if they never do
+- if it has more than three full packets waiting, and more than each download.
+
+To rule those out, give `--memory` 1,500 bytes for each pair, times the most full packets that a
+light pair may have waiting.
+
 ## The attendant's report
 
 Send `report TOKEN` to the TCP port. The token isn't encrypted, so keep that port local.
@@ -200,9 +214,10 @@ An interval is `--round-trip` plus the time for two full packets. An equal share
 divided among all the pairs, even idle ones and callers who are waiting for a partner.
 
 - The waiting packets never exceed `--memory`. None is dropped for room unless memory overflows and
-  its pair holds more than an equal share. No other pair is then left with more than that one had,
-  and less than a full packet's room is left unused. If a share is smaller than one of its packets,
-  even a light pair can lose them all.
+  its pair holds more than an equal share. No other pair is then left over its share with more than
+  that one had, counting what each has sent beyond its share of the line. Less than a full packet's
+  room is left unused. Working out the share of the line is only tested, and so is that a light pair
+  loses nothing as a result.
 - A burst is all that a pair sends within an interval, beginning when it has 1,500 bytes or less
   waiting. None of it is dropped early or for room, whatever the pair lost before and whatever the
   others do, as long as the pair's queue fits in the free memory or in an equal share. Each packet

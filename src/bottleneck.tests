@@ -56,9 +56,19 @@ test "a line that's set to a speed before it's used is like one that started at 
   second: Speed,
   round_trip: RoundTrip,
 ) {
-  var bottleneck = Bottleneck(first, memory: 9000, round_trip)
-  expect bottleneck.set_speed(second, start) is none
-  expect bottleneck == Bottleneck(second, memory: 9000, round_trip)
+  var lines = [
+    Bottleneck(first, memory: 9000, round_trip),
+    Bottleneck(second, memory: 9000, round_trip),
+  ]
+  expect lines[0].set_speed(second, start) is none
+
+  // Each counts its unused time when its first packet comes.
+  for edit line in lines {
+    line.open("a")
+    line.offer("a", 1500, start + 1m)
+  }
+
+  expect lines[0] == lines[1]
 }
 
 // Sends all that's waiting, and joins the flows' names.

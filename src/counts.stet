@@ -2,7 +2,7 @@
 
 pub type DropReason =
   | early          // Its flow stayed backed up.
-  | no_room        // Memory ran out, and its flow held the most.
+  | no_room        // Memory ran out, and its flow was the greediest.
   | undeliverable  // It was too large, its pair ended, or the system wouldn't send it.
 
 pub data Counts {

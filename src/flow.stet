@@ -20,6 +20,12 @@ const call_streak = turn_size + max_cost
 
 type Streak = Int where 0 <= it <= call_streak
 
+// What a flow has offered beyond its share of the line is remembered up to this many bytes. With no
+// limit, the fastest download would lose every packet while another one held all the memory.
+const max_excess = 8 * max_cost
+
+type Excess = Int where 0 <= it <= max_excess
+
 // The lesser weight goes first. So calls go ahead of all other flows, whose bytes alone say too
 // little: a download that has just started, or whose last turn was short, has sent few.
 pub type Weight = (Bool, Int)
@@ -42,6 +48,9 @@ pub type Flow {
   // The bytes sent in turns since the flow last sent a packet that isn't small, or ran out of
   // credit.
   pub readonly streak: Streak = 0,
+
+  // The bytes that have arrived, less its share of the line and what its allowance has paid for.
+  pub readonly excess: Excess = 0,
 }
   // Every packet is counted as delivered, dropped or waiting.
   claim @counts.received
@@ -66,6 +75,10 @@ pub spec fn Flow.is_past_burst(self) -> Bool {
   @queue().first() is some(next) and next.arrived_at > @codel.spared_until
 }
 
+pub spec fn Flow.is_same_but_for_excess(self, other: Flow) -> Bool {
+  identical(self, Flow { ..other, excess: @excess })
+}
+
 pub fn Flow.new() -> Flow { Flow {} }
 
 // The credit never grows here, even if the queue was empty. Topping it up, as the usual FQ-CoDel
@@ -85,6 +98,7 @@ pub fn Flow.push(edit self, take packet: Packet, reserved: Rate, interval: Inter
   if @held == 0 and packet.cost() > small_cost { @credit = min(@credit, turn_size) }
   @counts.received += 1
   @held += packet.cost()
+  @excess = min(@excess + packet.cost(), max_excess)
   @waiting.push_back(packet)
   @longest = max(@longest, @waiting.size)
 }
@@ -102,6 +116,11 @@ pub fn Flow.weight(self) -> Weight? {
   cost = (try @waiting.first()).cost()
   if cost <= @credit { (not @is_call(), @sent_lately() + cost) } else { none }
 }
+
+// In a small memory every flow holds one packet or none, and only its excess marks a download.
+pub fn Flow.demand(self) -> Int { @held + @excess }
+
+pub fn Flow.reduce_excess(edit self, bytes: Size) { @excess = max(@excess - bytes, 0) }
 
 pub fn Flow.sent_lately(self) -> Int { @sent_last_round + @sent_this_round }
 
@@ -160,7 +179,10 @@ pub fn Flow.serve(edit self, payment: Payment, tuning: Tuning, now: MonotonicTim
         0
       }
     }
-    :allowance => @counts.reserved_sent += 1
+    :allowance => {
+      @counts.reserved_sent += 1
+      @excess = max(@excess - packet.cost(), 0)
+    }
   }
 
   @counts.delivered += 1

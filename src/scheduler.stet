@@ -10,8 +10,8 @@
 import ./codel { Tuning }
 import ./counts { Counts }
 import ./flow { Flow, Payment, Weight }
-import ./line { Speed }
-import ./packet { Memory, Packet }
+import ./line { Speed, crossing_time }
+import ./packet { Memory, Packet, max_cost }
 import ./reservations { Refusal, Reservation, Reservations }
 
 // Each flow is kept under its pair's name.
@@ -21,6 +21,9 @@ pub type Scheduler {
   pub readonly reservations: Reservations,
   pub readonly flows: Map<Text, Flow> = Map(),
   pub readonly held: Size = 0,
+
+  // The line's time until then has been taken off the flows' excess.
+  shared_until: MonotonicTime = MonotonicTime.distant_past(),
 }
   claim @held == @flows.values().sum(flow => flow.held)
   claim @held <= @memory
@@ -66,6 +69,7 @@ pub fn Scheduler.set_speed(
       and flow.credit == was.credit
       and flow.sent_lately() == was.sent_lately()
       and flow.streak == was.streak
+      and flow.excess == was.excess
       and flow.codel.drops == was.codel.drops
       and flow.codel.clear_at == was.codel.clear_at
       and (flow.codel.next_drop_at is none) == (was.codel.next_drop_at is none)
@@ -88,7 +92,11 @@ pub fn Scheduler.set_speed(
     }
   }
 
+  old_speed = @reservations.line_speed
   if @reservations.set_line_speed(speed) is some(refusal) { return refusal }
+
+  // Time that hasn't been shared out keeps its worth in bytes.
+  @shared_until = now - (now - @shared_until) * old_speed / speed
   for _, edit flow in @flows { flow.retune(@tuning, tuning, now, free_at) }
   @tuning = tuning
   none
@@ -116,7 +124,32 @@ pub fn Scheduler.close(edit self, name: Str) -> Counts {
   flow.counts
 }
 
-// Queues a packet. If memory overflows, whichever flow holds the most loses its oldest packets.
+// Takes what the line could have carried since the last call off the flows' excess, in equal parts
+// among those that have any. Rounds are no measure of that, since a download whose packets find no
+// room misses its turns.
+pub fn Scheduler.share_out(edit self, now: MonotonicTime) {
+  // It changes nothing else, and no excess grows.
+  claim @flows.size == (old @flows).size
+  claim every name, was in old @flows {
+    @flows.get(name) is some(flow)
+      and flow.excess <= was.excess
+      and flow.is_same_but_for_excess(was)
+  }
+
+  speed = @reservations.line_speed
+
+  // This visits every flow, so it isn't done for each small packet.
+  if now - @shared_until < crossing_time(speed, max_cost) { return }
+
+  // Even the slowest line clears every excess in two days, and much longer could overflow.
+  bytes = min(now - @shared_until, 48h).micros() * speed / 8000
+  @shared_until = now
+  senders = @flows.count((_, flow) => flow.excess > 0)
+  if senders == 0 { return }
+  for _, edit flow in @flows { flow.reduce_excess(bytes / senders) }
+}
+
+// Queues a packet. If memory overflows, the greediest flow loses its oldest packets.
 pub fn Scheduler.add(edit self, name: Str, take packet: Packet) {
   // The packet joins the back of its own flow's queue, and nothing is reordered.
   claim every other, flow in old @flows {
@@ -149,10 +182,20 @@ pub fn Scheduler.add(edit self, name: Str, take packet: Packet) {
     }
   }
 
-  // Idle flows make that share tiny. So no flow loses anything while another is left holding more.
+  // That share can be less than one packet. So no flow loses anything while another is left over
+  // its share with more, counting both what each holds and its excess.
   claim every other, flow in old @flows {
     wanted = flow.held + if other == name { packet.cost() } else { 0 }
-    @flows[other].held == wanted or every _, rival in @flows { rival.held <= wanted }
+    @flows[other].held == wanted or every _, rival in @flows {
+      rival.held <= @memory / (old @flows).size
+        or rival.held + rival.excess <= wanted + @flows[other].excess
+    }
+  }
+
+  // Only the sender's excess grows, and only by this packet.
+  claim every other, flow in old @flows {
+    @flows[other].excess
+      == if other == name { min(flow.excess + packet.cost(), 12_000) } else { flow.excess }
   }
 
   // The dropping stops as soon as there's room.
@@ -198,13 +241,14 @@ pub fn Scheduler.add(edit self, name: Str, take packet: Packet) {
   prove @held == @flows.values().sum(each => each.held)
   spec offered = @flows
   spec offered_bytes = @held
-  spec share = @memory / @flows.size
+  share = @memory / @flows.size
   while @held > @memory {
     invariant @held == @flows.values().sum(each => each.held)
     invariant @flows.size == offered.size and @held <= offered_bytes
     invariant every other, was in offered {
       @flows.has(other)
         and @flows[other].held <= was.held
+        and @flows[other].excess == was.excess
         and if offered_bytes <= @memory or was.held <= share {
           @flows[other].held == was.held and @flows[other].counts == was.counts
         }
@@ -212,43 +256,54 @@ pub fn Scheduler.add(edit self, name: Str, take packet: Packet) {
 
     invariant @held == offered_bytes or @held > @memory - 1500
     invariant every other, was in offered {
-      @flows[other].held == was.held or every _, rival in @flows { rival.held <= was.held }
+      @flows[other].held == was.held
+        or every _, rival in @flows { rival.held <= share or rival.demand() <= was.demand() }
     }
 
-    victim = fattest_name(@flows) else never
-
-    proof fattest_holds_its_share(@flows, @flows[victim].held, @memory)
-    edit fattest = open_flow(edit @flows, victim)
-    held_before = fattest.held
-    fattest.drop_oldest(:no_room)
-    @held -= held_before - fattest.held
+    proof some_flow_is_over_its_share(@flows, @memory)
+    loser = greediest(@flows, share) else never
+    edit victim = open_flow(edit @flows, loser)
+    prove not victim.waiting.is_empty()
+    held_before = victim.held
+    victim.drop_oldest(:no_room)
+    @held -= held_before - victim.held
   }
 }
 
-// This is why, when memory overflows, the fattest flow holds more than an equal share of it.
-proof fn fattest_holds_its_share(flows: Map<Text, Flow>, most_held: Int, memory: Memory) {
-  require every _, flow in flows { flow.held <= most_held }
+proof fn some_flow_is_over_its_share(flows: Map<Text, Flow>, memory: Memory) {
   require flows.values().sum(flow => flow.held) > memory
-  claim most_held > memory / flows.size
+  claim any _, flow in flows { flow.held > memory / flows.size }
 
-  // The total is at most the fattest flow's bytes times the number of flows.
-  sum_bounds(flows.values(), flow => flow.held, 0, most_held)
+  // Otherwise the total would be at most a share times the number of flows.
+  if every _, flow in flows { flow.held <= memory / flows.size } {
+    sum_bounds(flows.values(), flow => flow.held, 0, memory / flows.size)
+  }
 }
 
-fn fattest_name(flows: Map<Text, Flow>) -> Text? {
-  claim (result is none) == every _, flow in flows { flow.held == 0 }
+// Of the flows that hold more than their share, finds the one with the greatest demand.
+fn greediest(flows: Map<Text, Flow>, share: Size) -> Text? {
+  claim (result is none) == every _, flow in flows { flow.held <= share }
   claim if result is some(name) {
-    flows.has(name) and every _, flow in flows { flow.held <= flows[name].held }
+    flows.has(name)
+      and flows[name].held > share
+      and every _, flow in flows { flow.held <= share or flow.demand() <= flows[name].demand() }
   }
 
-  var best: Str? = none, most_held = 0
+  var best: Str? = none, most = 0
   for name, flow in flows {
-    invariant most_held == if best is some(so_far) { flows.get(so_far)?.held } else { 0 }
-    invariant every seen, other in flows { _rest.has(seen) or other.held <= most_held }
+    invariant match best {
+      some(so_far) =>
+        flows.has(so_far) and flows[so_far].held > share and most == flows[so_far].demand()
+      none => most == 0
+    }
 
-    if flow.held > most_held {
+    invariant every seen, other in flows {
+      _rest.has(seen) or other.held <= share or other.demand() <= most
+    }
+
+    if flow.held > share and flow.demand() > most {
       best = name
-      most_held = flow.held
+      most = flow.demand()
     }
   }
 

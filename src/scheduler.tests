@@ -158,6 +158,29 @@ test "the download still makes the room when idle pairs shrink an equal share to
   expect scheduler.flows["v"].waiting.size == 8 and scheduler.flows["d"].waiting.size == 8
 }
 
+test "the line's time is shared among the flows that have an excess, at the speed that it had" {
+  var scheduler = scheduler_of(["a", "b", "idle"])
+  scheduler.share_out(start)
+  scheduler.add_many("a", 10, cost: 1500)
+  scheduler.add_many("b", 1, cost: 1500)
+  expect scheduler.set_speed(4000, tuning_for(4000, 100ms), start + 8ms, free_at: start) is none
+  scheduler.share_out(start + 10ms)
+  expect scheduler.flows.values().map(flow => flow.excess) == [11_000, 500, 0]
+}
+
+test "what an allowance has paid for doesn't count against its flow when memory overflows" {
+  var scheduler = scheduler_of(["r", "d"], memory: 1500)
+  scheduler.allow("r", 3000)
+  for _ in 0..2 {
+    scheduler.add_many("r", 1, cost: 1000)
+    expect scheduler.serve(1) == "r"
+  }
+
+  scheduler.add_many("r", 1, cost: 1000)
+  scheduler.add_many("d", 1, cost: 1001)
+  expect scheduler.serve(2) == "r-"
+}
+
 test "a large packet can push out many small ones" {
   var scheduler = scheduler_of(["small", "large"], memory: 5000)
   scheduler.add_many("small", 100, cost: 50)
