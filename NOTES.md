@@ -40,8 +40,8 @@ None.
   idle rounds and how much can be reserved. The packet that's on the line keeps its time.
 - Whether a packet is part of a brief burst goes by the interval when it arrives. A burst is over
   once a packet has come too late for it, and no speed brings it back.
-- If a flow's burst is over and its next packet is late, all that it has waiting counts as late
-  after a lower speed, so the change doesn't clear it.
+- A lower speed doesn't clear a flow whose burst is over. All that it has waiting at its next turn
+  counts as late.
 - A backed-up flow owes as many early drops as it would have when the line is next free, and the
   time from then to its next drop is scaled to the new interval.
 - Unused time that hasn't yet ended a round keeps its worth in bytes.

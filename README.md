@@ -223,8 +223,8 @@ divided among all the pairs, even idle ones and callers who are waiting for a pa
   others do, as long as the pair's queue fits in the free memory or in an equal share. Each packet
   goes by the interval when it arrives, and the first that comes too late ends the burst. If the pair
   ends, what's still waiting is lost.
-- A change of speed neither cuts a burst nor brings back one that's over. If a pair's burst is over
-  and its next packet is late, that packet stays late.
+- A change of speed neither cuts a burst nor brings back one that's over. Once a pair's burst is
+  over, all that it has waiting at its first turn on a slower line counts as late.
 - Each packet is set against its name's reserved rate, and a pair with none is always over it. A pair
   loses nothing early until it's found to be over. That one which keeps within its rate, apart from
   one burst, is never found so is only tested.

@@ -40,6 +40,9 @@ pub type Codel {
   // What had arrived by this time is part of a burst.
   pub readonly spared_until: MonotonicTime = MonotonicTime.distant_past(),
 
+  // The target at the flow's last turn.
+  pub readonly target: Duration = 0s,
+
   // What had arrived by this time was in a standing queue when the line slowed down.
   pub readonly late_until: MonotonicTime = MonotonicTime.distant_past(),
 
@@ -77,10 +80,11 @@ pub fn Codel.is_late(self, packet: Packet, tuning: Tuning, now: MonotonicTime) -
   now - packet.arrived_at >= tuning.target or packet.arrived_at <= @late_until
 }
 
-// Call this when the line slows down, with the old tuning. A standing queue's oldest packets waited
-// on the faster line, so by the new target they'd be on time, and the whole queue would be a burst.
-pub fn Codel.keep_late(edit self, oldest: Packet, tuning: Tuning, now: MonotonicTime) {
-  if not @is_bursting and @is_late(oldest, tuning, now) { @late_until = now }
+// Call this at each turn. A standing queue's oldest packets may have waited on a faster line. By a
+// slower one's target they'd be on time, and that would make a burst of the whole queue.
+pub fn Codel.follow_target(edit self, target: Duration, now: MonotonicTime) {
+  if target > @target and not @is_bursting { @late_until = now }
+  @target = target
 }
 
 // Scales the time between `pivot` and the next drop to a new interval. If that time stayed as it

@@ -88,14 +88,16 @@ test "a longer interval extends a burst, unless a packet has already come too la
   expect codel.spared_until == start + last_spared
 }
 
-test "a slower line clears a flow only if its next packet was on time" {
-  (wait, is_cleared) = each((4ms, true), (5ms, false))
+test "a slower line doesn't clear a flow whose burst is over" {
+  (arrival, is_cleared) = each((100ms, true), (101ms, false))
   var codel = clear_codel()
-  packet = packet_costing(100, start + 1s)
-  now = packet.arrived_at + wait
+  codel.follow_target(usual.target, start)
+  packet = packet_costing(100, start + arrival)
+  now = packet.arrived_at + 5ms
+  slower = tuning_for(120, 100ms)
   codel.arrive(packet, reserved: 0, usual.interval)
-  codel.keep_late(packet, usual, now)
-  expect not codel.should_drop(packet, behind: 9000, tuning_for(120, 100ms), now)
+  codel.follow_target(slower.target, now)
+  expect not codel.should_drop(packet, behind: 9000, slower, now)
   expect (codel.clear_at == now) == is_cleared
 }
 

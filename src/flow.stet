@@ -148,7 +148,7 @@ pub fn Flow.serve(edit self, payment: Payment, tuning: Tuning, now: MonotonicTim
   // A flow that's backed up has a drop coming, unless it has been draining ever since its burst.
   // It loses the packet once that's due, if it's over any reserved rate.
   claim if (old self).is_past_burst()
-      and (old @codel).is_late((old self).queue()[0], tuning, now)
+      and @codel.is_late((old self).queue()[0], tuning, now)
       and @held > 1500 {
     (@codel.next_drop_at is none)
         == ((old @codel.next_drop_at) is none and is_draining((old self).queue()[0], @held))
@@ -160,10 +160,24 @@ pub fn Flow.serve(edit self, payment: Payment, tuning: Tuning, now: MonotonicTim
     result is not none
   }
 
+  // Once its burst is over, a lower speed makes all that it has waiting late, and nothing else
+  // does.
+  claim @codel.target == tuning.target
+  claim @codel.late_until
+    == if tuning.target > old @codel.target and not old @codel.is_bursting {
+      now
+    } else {
+      old @codel.late_until
+    }
+
   claim @codel.clear_at == old @codel.clear_at or @codel.clear_at == now
+  claim @codel.spared_until >= old @codel.spared_until
+  claim if old @codel.is_bursting { @codel.is_bursting }
+  claim @counts.cut_back() == (old @counts).cut_back() + if result is none { 1 } else { 0 }
 
   packet = @waiting.pop_front() else never
   @held -= packet.cost()
+  @codel.follow_target(tuning.target, now)
   if @codel.should_drop(packet, behind: @held, tuning, now) {
     @counts.add_drop(:early)
     return none
@@ -190,18 +204,14 @@ pub fn Flow.serve(edit self, payment: Payment, tuning: Tuning, now: MonotonicTim
 }
 
 // `free_at` is when the line will have finished the packet that it's carrying.
-pub fn Flow.retune(
+pub fn Flow.change_interval(
   edit self,
-  from: Tuning,
-  to: Tuning,
+  from: Interval,
+  to: Interval,
   now: MonotonicTime,
   free_at: MonotonicTime,
 ) {
-  if to.target > from.target and @waiting.first() is some(oldest) {
-    @codel.keep_late(oldest, from, now)
-  }
-
-  @codel.rescale(from.interval, to.interval, pivot: max(now, free_at))
+  @codel.rescale(from, to, pivot: max(now, free_at))
 }
 
 pub fn Flow.drop_oldest(edit self, reason: DropReason) {

@@ -102,6 +102,16 @@ pub fn Reservations.set_line_speed(edit self, speed: Speed) -> Refusal? {
 
 pub fn Reservations.spend(edit self, name: Str, cost: Cost, now: MonotonicTime) {
   require @allowances.get(name)?.covers(cost, now) == true
+  claim every other, was in old @allowances {
+    @allowances.get(other) is some(left)
+      and if other == name {
+        left.kbit == was.kbit
+          and left.counted_at == max(was.counted_at, now)
+          and left.millibits == was.millibits_at(now) - cost * 8000
+      } else {
+        left == was
+      }
+  }
 
   @allowances[name].spend(cost, now)
 }

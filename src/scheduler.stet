@@ -82,22 +82,15 @@ pub fn Scheduler.set_speed(
       and @flows[name].codel.meter == was.codel.meter
   }
 
-  // If a flow's next packet is late, and its burst is over, no speed makes that packet on time.
-  claim every name, was in old @flows {
-    if not was.codel.is_bursting
-        and was.queue().first() is some(next)
-        and next.arrived_at <= now
-        and was.codel.is_late(next, old @tuning, now) {
-      @flows[name].codel.is_late(next, @tuning, now)
-    }
-  }
-
   old_speed = @reservations.line_speed
   if @reservations.set_line_speed(speed) is some(refusal) { return refusal }
 
   // Time that hasn't been shared out keeps its worth in bytes.
   @shared_until = now - (now - @shared_until) * old_speed / speed
-  for _, edit flow in @flows { flow.retune(@tuning, tuning, now, free_at) }
+  for _, edit flow in @flows {
+    flow.change_interval(@tuning.interval, tuning.interval, now, free_at)
+  }
+
   @tuning = tuning
   none
 }

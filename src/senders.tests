@@ -314,11 +314,7 @@ type SlowKbit = Int where 1 <= it <= 4000
 type Turns = Int where 0 <= it <= 40
 type Changes = List<(SlowKbit, Turns)> where it.size <= 6
 
-test "a backed-up pair loses packets in every interval, a few at a time, whatever speeds are set" (
-  kbit: Kbit,
-  packets: StandingQueue,
-  changes: Changes,
-) {
+fn expect_steady_losses(kbit: Kbit, packets: Int, changes: Changes) {
   var trial = Trial(kbit), intervals_since_loss = 0.0
   trial.back_up(packets)
   for (speed, turns) in changes {
@@ -337,11 +333,21 @@ test "a backed-up pair loses packets in every interval, a few at a time, whateve
   }
 }
 
-test "speeds that are set and taken back at once don't change when a pair loses packets" (
+test "a backed-up pair loses packets in every interval, a few at a time, whatever speeds are set" (
   kbit: Kbit,
-  sent_before: u8,
-  slips: List<Speed>,
+  packets: StandingQueue,
+  changes: Changes,
 ) {
+  expect_steady_losses(kbit, packets, changes)
+}
+
+test "a backed-up pair's losses go on when the speed goes down, up and down again" {
+  expect_steady_losses(32, packets: 20, changes: [(1, 1), (15, 7), (1, 3)])
+}
+
+// Our pair sends at twice the line's speed. After some packets, the attendant slips and corrects
+// it.
+fn expect_same_losses(kbit: Kbit, sent_before: Int, slips: [Speed], leeway: Int) {
   var trials = [Trial(kbit), Trial(kbit)]
   for number in 0..400 {
     if number == sent_before {
@@ -353,9 +359,22 @@ test "speeds that are set and taken back at once don't change when a pair loses 
       trial.wait(trial.time_for(750))
     }
 
-    // Scaling a time rounds it, which can move a drop to the turn before.
-    expect 0 <= trials[0].flow().counts.dropped_early - trials[1].flow().counts.dropped_early <= 1
+    lost = trials.map(trial => trial.flow().counts.dropped_early)
+    expect (lost[0] - lost[1]).abs() <= leeway
   }
+}
+
+test "speeds that are set and taken back at once don't change when a pair loses packets" (
+  kbit: Kbit,
+  sent_before: u8,
+  slips: List<Speed>,
+) {
+  // Scaling a time rounds it, which can move a drop by one turn.
+  expect_same_losses(kbit, sent_before, slips, leeway: 1)
+}
+
+test "a speed that's taken back at once changes nothing for a pair that's about to clear" {
+  expect_same_losses(32, sent_before: each(240..260), slips: [each(1, 1_000_000)], leeway: 0)
 }
 
 // Returns how many packets our pair has lost by the time that it next sends one.
