@@ -1,17 +1,8 @@
 // What callers notice of a reservation, through the real main on an exact clock.
 import server/scenarios { wait }
-import ./scenes { Pair, Report, cost_of, reported, reserve, with_exact_times }
+import ./scenes { Pair, Report, cost_of, numbers_in, relayed, reported, reserve, with_exact_times }
 
 with scenarios
-
-fn numbers_in(datagrams: [Text]) -> List<Int> {
-  datagrams.filter_map(datagram => datagram.trim_prefix("data ").trim().to_int())
-}
-
-// The numbers of all the packets that the relay has sent, in order.
-fn relayed() -> List<Int> {
-  numbers_in(Udp.reply.calls.map(call => call.args.bytes.utf8_lossy()))
-}
 
 // Whether this many full packets in this time are within 2 kbit/s of a rate.
 fn is_about(kbit: Int, packets: Int, seconds: Int) -> Bool {

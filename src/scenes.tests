@@ -79,6 +79,15 @@ pub fn Caller.ticket(self) -> Text {
 
 pub fn Caller.join(self, name: Str) -> Text? { @ask("join {name} {@ticket()}") }
 
+pub fn numbers_in(datagrams: [Text]) -> List<Int> {
+  datagrams.filter_map(datagram => datagram.trim_prefix("data ").trim().to_int())
+}
+
+// The numbers of all the packets that the relay has sent, in order.
+pub fn relayed() -> List<Int> {
+  numbers_in(Udp.reply.calls.map(call => call.args.bytes.utf8_lossy()))
+}
+
 pub data Pair { sender: Caller, receiver: Caller }
 
 pub fn Pair.new(name: Str) -> Pair {

@@ -1,7 +1,9 @@
 // What callers notice when the attendant sets the speed, through the real main on an exact clock.
 import tasks
 import server/scenarios { kill, start, wait }
-import ./scenes { Pair, Report, addresses, listed, reported, set_speed, with_exact_times }
+import ./scenes {
+  Pair, Report, addresses, cost_of, listed, relayed, reported, set_speed, with_exact_times,
+}
 
 with scenarios
 
@@ -155,5 +157,22 @@ test "a mistyped speed that's corrected at once doesn't hold up a backed-up pair
     )
 
     expect heard.last() == 499 and longest_gap(heard) <= 3
+  })
+}
+
+test "a change of speed on an idle line doesn't change what a pause was worth" {
+  (kbit, pause, changed_kbit, order) =
+    each((12, 1500ms, 120, [0, 1, 3, 2]), (120, 600ms, 12, [0, 1, 2, 3]))
+  is_changed = each(false, true)
+  with_exact_times("--kbit {kbit}", () => {
+    (ours, rival, k) = (Pair("ours"), Pair("rival"), Pair("k"))
+    ours.sender.send(0)
+    wait(pause)
+    if is_changed { expect set_speed(changed_kbit) == "ok\n" }
+    k.sender.send(1, cost_of(467))
+    ours.sender.send(2, cost_of(967))
+    rival.sender.send(3, cost_of(1367))
+    wait(3s)
+    expect relayed() == order
   })
 }
