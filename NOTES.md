@@ -44,7 +44,8 @@ None.
   counts as late.
 - A backed-up flow owes as many early drops as it would have when the line is next free, and the
   time from then to its next drop is scaled to the new interval.
-- Unused time that hasn't yet ended a round keeps its worth in bytes.
+- Each part of a pause is worth what the line could have carried at the speed that it had then. Its
+  first 2 ms count for nothing, since the line makes them up.
 
 **Turns**
 - Each pair is granted 1,500 bytes a round, and can save up less than one more turn. It loses its

@@ -183,8 +183,9 @@ and the last, the lighter it is.
   however it pauses. That leaving and joining again gains no turns is only tested.
 - Asking for a packet when none is due changes nothing. An arrival gives nobody credit and makes
   nobody lighter, unless a full packet's worth of idle time has added up. A round that ends then
-  gives every pair just one turn. Adding up the idle time is only tested, and goes wrong if
-  the speed changes while the line is idle.
+  gives every pair just one turn. Idle time adds up at the line's speed, and a change of speed
+  keeps what a pause has been worth so far. That each round uses up just one packet's worth is only
+  tested.
 
 **Changing the speed**
 - Only the attendant can set the speed. It's refused only if the reservations would be over three

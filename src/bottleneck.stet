@@ -1,4 +1,5 @@
 // The queues and the line together. Nothing here waits or reads a clock.
+import ./allowance { millibits_in_a_byte }
 import ./codel { RoundTrip, tuning_for }
 import ./counts { Counts }
 import ./delays { Delays, Waits }
@@ -10,12 +11,20 @@ import ./plain_queue { PlainQueue }
 import ./reservations { Rate, Refusal, Reservation, Reservations }
 import ./scheduler { Departure, Scheduler }
 
+const turn_millibits = turn_size * millibits_in_a_byte
+
+// What an idle line could have carried, which no speed changes. Flows only remember two rounds.
+type UnusedMillibits = Int where 0 <= it <= 2 * turn_millibits
+
 pub type Bottleneck {
   pub readonly line: Line,
   pub readonly round_trip: RoundTrip,
   pub readonly scheduler: Scheduler,
   pub readonly ended: Counts = Counts {},  // for all the pairs that are over
-  pub readonly idle_time: Duration = 0s,   // what hasn't yet been enough to end a round
+
+  // What had gone unused by `counted_at`, and hadn't yet ended a round.
+  unused: UnusedMillibits = 0,
+  counted_at: MonotonicTime = MonotonicTime.distant_past(),
 
   plain_queue: PlainQueue,
   pub readonly delays: Map<Text, Delays> = Map(),  // for each open flow that has had a packet
@@ -80,12 +89,16 @@ pub fn Bottleneck.set_speed(edit self, speed: Speed, now: MonotonicTime) -> Refu
   claim @ended == old @ended
   claim identical(@delays, old @delays) and identical(@all_delays, old @all_delays)
 
+  // A pause keeps what it has been worth so far.
+  claim @unused_at(now) == (old self).unused_at(now)
+
   if speed == @line.speed { return none }
+  unused = @unused_at(now)
   tuning = tuning_for(speed, @round_trip)
   if @scheduler.set_speed(speed, tuning, now, @line.free_at) is some(refusal) { return refusal }
 
-  // It stays the same part of a round, or a faster line could end two in an instant's pause.
-  @idle_time = @idle_time * @line.speed / speed
+  @unused = unused
+  @counted_at = now
   @line.set_speed(speed)
   @plain_queue.set_speed(speed)
   none
@@ -131,9 +144,8 @@ pub fn Bottleneck.arrive(edit self, to: Seat, take bytes: List<u8>, now: Monoton
       and flow.counts.delivered == was.counts.delivered
   }
 
-  // Nobody gains credit or looks lighter, unless the line has been idle for a full packet's time.
-  claim if old @scheduler.held > 0
-      or old @idle_time + (old @line).idle_time(now) < crossing_time(old @line.speed, 1500) {
+  // Nobody gains credit or looks lighter, unless the idle line could have carried a full packet.
+  claim if old @scheduler.held > 0 or (old self).unused_at(now) < 1500 * 8000 {
     every name, was in (old @scheduler).flows {
       @scheduler.flows.get(name) is some(flow)
         and (flow.credit == was.credit or name == to.name and flow.credit == 1500 < was.credit)
@@ -166,18 +178,25 @@ pub fn Bottleneck.arrive(edit self, to: Seat, take bytes: List<u8>, now: Monoton
 // call that had the line to itself would look heavy.
 fn Bottleneck.end_idle_rounds(edit self, now: MonotonicTime) {
   require @scheduler.held == 0
-  claim if old @idle_time + (old @line).idle_time(now) < crossing_time(old @line.speed, 1500) {
-    identical(@scheduler, old @scheduler)
-  }
+  claim if (old self).unused_at(now) < 1500 * 8000 { identical(@scheduler, old @scheduler) }
 
-  turn = crossing_time(@line.speed, turn_size)
-
-  // Flows only remember two rounds.
-  @idle_time = min(@idle_time + @line.idle_time(now), turn * 2)
-  while @idle_time >= turn {
-    @idle_time -= turn
+  @unused = @unused_at(now)
+  @counted_at = now
+  while @unused >= turn_millibits {
+    @unused -= turn_millibits
     @scheduler.end_idle_round()
   }
+}
+
+fn Bottleneck.unused_at(self, now: MonotonicTime) -> UnusedMillibits {
+  // While nothing waits, it grows at the line's speed, from 2 ms after the line is free.
+  spec idle = max((now - max(@line.free_at + 2ms, @counted_at)).micros(), 0)
+  claim result
+    == min(@unused + if @scheduler.held == 0 { idle * @line.speed } else { 0 }, 3000 * 8000)
+
+  if @scheduler.held > 0 { return @unused }
+  idle_time = min(@line.idle_time(now), max(now - @counted_at, 0s))
+  Int(min(i128(idle_time.micros()) * @line.speed + @unused, 2 * turn_millibits))
 }
 
 // Takes the packet that should be sent now, if there is one.
