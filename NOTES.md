@@ -10,8 +10,8 @@ None.
    speed holds from the next packet on.
 4. In what's sent in turns, my call, within its share, goes ahead of a download. It doesn't lose
    packets because a download filled the memory, and nor does any pair within an equal share of it.
-5. Pausing for an instant never earns a heavy flow extra turns, and no pair gets 6,000 bytes ahead of
-   one that's waiting, in what's sent in turns.
+5. Pausing for an instant never earns a heavy flow extra turns, and no pair gets 6,000 bytes ahead
+   of one that's waiting, in what's sent in turns.
 6. A brief burst that fits in memory loses nothing, whatever speeds are set. A pair that keeps
    within its reserved rate, apart from one such burst, loses nothing early.
 7. Any other flow that stays backed up loses packets more and more often, until it clears, whatever
@@ -55,8 +55,8 @@ None.
   first. A call that needs more than an equal share is treated like any heavy flow.
 - A new pair gets its first turn when the round that's in progress ends.
 - A pause never makes a flow a call, and never makes it light unless two rounds end during it. On a
-  busy line that takes the others' turns. On an idle line, a round ends whenever the unused time adds
-  up to a full packet's.
+  busy line that takes the others' turns. On an idle line, a round ends whenever the unused time
+  adds up to a full packet's.
 
 **Reservations**
 - A reservation belongs to a name, whether or not a pair has it. It acts at once, also on packets

@@ -150,7 +150,7 @@ more, so that the allowance fills up again after packets come in a bunch:
 ## What's proved
 
 These rules are proved a stage at a time. That the stages add up to what callers and the attendant
-see is only tested. [REVIEWS.md](REVIEWS.md) has the known bugs.
+see is only tested. [REVIEWS.md](REVIEWS.md) has the known gaps.
 
 **Order and counts**
 - A payload that isn't too large is queued once, unchanged, for its sender's partner. It joins the
@@ -167,8 +167,8 @@ counts, and that `(all)` adds them up with those of ended pairs.
 **The line and the turns**
 
 Pairs share the line in rounds. Each round gives a pair one turn, which is credit for 1,500 bytes. A
-new pair has none until the next round, and a pair can save less than one turn. The less that a pair has sent in its turns, in this round
-and the last, the lighter it is.
+new pair has none until the next round, and a pair can save less than one turn. The less that a pair
+has sent in its turns, in this round and the last, the lighter it is.
 
 - The queues start with `--kbit`, `--memory` and `--round-trip` just as they were given.
 - Whenever the loop asks, a packet is released exactly if the line is free and one is waiting. In
@@ -177,7 +177,7 @@ and the last, the lighter it is.
   only tested. Answers such as `paired` aren't limited.
 - In turns, a call that's under way, and has credit for its next packet, is only passed over for
   another. Among calls, and among the rest, a pair with credit is never passed over for a heavier
-  one, counting the packet that each would send. That a call within the margin always has credit is
+  one, counting the packet that each would send. That a call within the margin has that credit is
   only tested.
 - While one pair has packets waiting, no other gets 6,000 bytes ahead of it in what's sent in turns,
   however it pauses. That leaving and joining again gains no turns is only tested.
@@ -222,13 +222,13 @@ divided among all the pairs, even idle ones and callers who are waiting for a pa
 - A burst is all that a pair sends within an interval, beginning when it has 1,500 bytes or less
   waiting. None of it is dropped early or for room, whatever the pair lost before and whatever the
   others do, as long as the pair's queue fits in the free memory or in an equal share. Each packet
-  goes by the interval when it arrives, and the first that comes too late ends the burst. If the pair
-  ends, what's still waiting is lost.
+  goes by the interval when it arrives, and the first that comes too late ends the burst. If the
+  pair ends, what's still waiting is lost.
 - A change of speed neither cuts a burst nor brings back one that's over. Once a pair's burst is
   over, all that it has waiting at its first turn on a slower line counts as late.
-- Each packet is set against its name's reserved rate, and a pair with none is always over it. A pair
-  loses nothing early until it's found to be over. That one which keeps within its rate, apart from
-  one burst, is never found so is only tested.
+- Each packet is set against its name's reserved rate, and a pair with none is always over it. A
+  pair loses nothing early until it's found to be over. It's only tested that a pair which keeps
+  within its rate, apart from one burst, is never found to be over.
 - A pair is backed up if its next packet came after its burst, is late, and has over 1,500 bytes
   behind it. Its first drop is then set for an interval later, unless its queue shrank by a quarter
   while that packet waited. If it's still backed up at its next turn after that time, it loses a
@@ -236,8 +236,8 @@ divided among all the pairs, even idle ones and callers who are waiting for a pa
   later.
 
 That last rule is proved a packet at a time. The rate over a whole run is only tested, as are where
-n starts and moving the next drop's time when the speed changes. So is the
-whole of what a backed-up pair sees: losses in every interval, a few at a time, whatever the speeds.
+n starts and moving the next drop's time when the speed changes. So is that a backed-up pair loses
+packets in every interval, a few at a time, whatever the speeds.
 
 **Callers**
 - A caller's partner is someone else who joined under the same name. No newcomer takes a seat, and
@@ -268,6 +268,8 @@ addresses. The relay stops if one of those is false.
   nothing, and that one which keeps its queue standing is soon dropped from.
 - That a call which is under way, and within the margin, waits for one packet at most, whatever size
   the downloads' packets are and whenever they start.
+- That a pair within its share of the line loses nothing for room, beside downloads of large packets
+  that each send more than theirs. src/room.tests plays drawn ones in a small memory.
 - That a reserved call beside seven downloads loses nothing and waits 27 ms at most, and the rates
   that reserved and unreserved downloads get. src/booths.tests plays those through the real main.
 - The list of reservations, the report's two columns for them, and that the plain queue ignores

@@ -1,5 +1,8 @@
 # Reviews
 
+Bugs 1 to 4 below have been fixed, and so has the gap that cut back a reserved call after one burst.
+The other gaps stand. The owner has settled that reservations block a lower speed.
+
 ## 2027-01-08, of 89d6eac
 
 I read the code and its claims, and ran the built relay on loopback sockets. These went as they
