@@ -1,6 +1,8 @@
 // What callers notice of a reservation, through the real main on an exact clock.
 import server/scenarios { wait }
-import ./scenes { Pair, Report, cost_of, numbers_in, relayed, reported, reserve, with_exact_times }
+import ./scenes {
+  Pair, Report, cost_of, join_downloads, numbers_in, relayed, reported, reserve, with_exact_times,
+}
 
 with scenarios
 
@@ -19,7 +21,7 @@ fn start_download() -> Pair {
 test "a reserved call beside seven downloads loses nothing, and waits 27 ms at most" {
   with_exact_times("--kbit 512 --reserve booth1=170", () => {
     call = Pair("booth1")
-    downloads = List.filled_by(7, number => Pair("download-{number}"))
+    downloads = join_downloads(7)
     wait(1s)
     var heard = 0
     for number in 0..500 {
@@ -37,7 +39,7 @@ test "a reserved call beside seven downloads loses nothing, and waits 27 ms at m
     expect heard + call.sender.collect().size + call.receiver.collect().size == 1000
     report = Report.fetch()
     expect report.figures("booth1", "delivered reserved-sent reserved-kbit") == "1000 1000 170"
-    expect report.figures("booth1", "worst-ms").to_float() is some(worst) and worst <= 27
+    expect report.milliseconds("booth1", "worst-ms") <= 27
     for number in 0..7 {
       expect is_about(50, report.count("download-{number}", "delivered"), seconds: 10)
     }
@@ -47,7 +49,7 @@ test "a reserved call beside seven downloads loses nothing, and waits 27 ms at m
 // Both callers talk for 25 s beside seven downloads, and one sends a burst after 5 s.
 fn report_of_call_with_burst(burst: Int, gap_ms: Int) -> Report {
   call = Pair("call")
-  downloads = List.filled_by(7, number => Pair("download-{number}"))
+  downloads = join_downloads(7)
   for ms in 0..25_000 by 10 {
     if ms % 100 == 0 {
       for download in downloads { download.sender.send(ms) }

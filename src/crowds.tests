@@ -1,12 +1,8 @@
 // What a light pair notices of many downloads, through the real main on an exact clock.
 import server/scenarios { wait }
-import ./scenes { Pair, Report, cost_of, with_exact_times }
+import ./scenes { Pair, Report, cost_of, join_downloads, with_exact_times }
 
 with scenarios
-
-fn join_downloads(count: Int) -> List<Pair> {
-  List.filled_by(count, number => Pair("download-{number}"))
-}
 
 test "a call within its share waits for one packet, even if the downloads' aren't quite full" {
   (kbit, count, payload_size, most_ms) =

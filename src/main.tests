@@ -3,7 +3,10 @@ import net
 import sim
 import tasks
 import server/scenarios { checkpoint, run_command, send_sigterm, udp_connect_to, wait, write_bytes }
-import ./scenes { Caller, Pair, addresses, listed, reported, token, with_exact_times, with_options }
+import ./scenes {
+  Caller, Pair, Report, addresses, join_downloads, listed, reported, token, with_exact_times,
+  with_options,
+}
 
 with scenarios
 
@@ -136,7 +139,7 @@ test "packets leave in order at the line's speed, and a light flow passes a heav
 test "a call that had the line to itself goes ahead of downloads that start together" {
   with_exact_times("--kbit 512", () => {
     call = Pair("call")
-    downloads = List.filled_by(4, number => Pair("download-{number}"))
+    downloads = join_downloads(4)
     for number in 0..40 {
       call.sender.send(number, cost: 200)
       wait(20ms)
@@ -147,8 +150,7 @@ test "a call that had the line to itself goes ahead of downloads that start toge
 
     // One full packet takes 23.4 ms.
     expect call.receiver.hear_numbers().size == 40
-    worst_ms = reported("call", "worst-ms").to_float() else panic("that isn't a delay")
-    expect worst_ms < 23.5
+    expect Report.fetch().milliseconds("call", "worst-ms") < 23.5
   })
 }
 
@@ -287,15 +289,14 @@ test "the attendant sees each pair's counts and delays, but only with the token"
     expect ask("ann", "send hello") == "" and hear("bo", limit: 1s) == "data hello"
     expect ask("ann", "send ".pad_end(1473)) == ""
 
-    rows =
-      ask("attendant", "report {token}\n").lines().map(line => line.words().list().map(w => copy w))
-    expect rows[1..].map(row => row[..7].join(" "))
+    shown = Report { text: ask("attendant", "report {token}\n") }
+    headings = "pair received delivered waiting early no-room failed"
+    expect shown.names().map(name => shown.figures(name, headings))
       == ["call 2 1 0 0 0 1", "download 5 2 3 0 0 0", "(all) 7 3 3 0 0 1"]
 
     // In a plain queue, the call would have waited for four more large packets.
-    expect rows[1][8].to_float() is some(actual)
-      and rows[1][10].to_float() is some(plain)
-      and plain - actual == 4000
+    expect shown.milliseconds("call", "plain-worst-ms") - shown.milliseconds("call", "worst-ms")
+      == 4000
 
     expect ask("stranger", "report guess\n") == "error: wrong token\n"
     expect ask("browser", "report\n")

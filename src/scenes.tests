@@ -97,6 +97,10 @@ pub fn Pair.new(name: Str) -> Pair {
   pair
 }
 
+pub fn join_downloads(count: Int) -> List<Pair> {
+  List.filled_by(count, number => Pair("download-{number}"))
+}
+
 // Sends a line to the attendant's port, and returns the whole answer.
 pub fn send_line(line: Str) -> Text {
   connection = net.connect("127.0.0.1", 8090)
