@@ -1,7 +1,8 @@
 import tasks
 import server/scenarios { wait }
 import ./scenes {
-  Pair, Report, listed, reserve, send_line, set_speed, token, with_exact_times, with_options,
+  Pair, Report, listed, read_answer, reserve, send_line, set_speed, token, with_exact_times,
+  with_options,
 }
 
 with scenarios
@@ -53,6 +54,22 @@ test "a malformed request gets the same answer whatever its token" {
     }
 
     expect listed() == "(free) 384\n"
+  })
+}
+
+test "a request that doesn't end in a newline gets no answer, and changes nothing" {
+  with_exact_times("--kbit 512", () => {
+    connection = net.connect("127.0.0.1", 8090)
+    connection.add("speed 256 {token}".bytes)
+    Net.shutdown(connection)
+    expect read_answer(connection) == "" and listed() == "(free) 384\n"
+  })
+}
+
+test "a request of over 1,024 bytes gets no answer" {
+  (size, answer) = each((1024, "error: wrong token\n"), (1025, ""))
+  with_exact_times("--kbit 512", () => {
+    expect send_line("report ".pad_end(size, fill: 'x')) == answer
   })
 }
 

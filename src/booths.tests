@@ -46,11 +46,9 @@ test "a reserved call beside seven downloads loses nothing, and waits 27 ms at m
   })
 }
 
-// Both callers talk for 25 s beside seven downloads, and one sends a burst after 5 s.
-fn report_of_call_with_burst(burst: Int, gap_ms: Int) -> Report {
-  call = Pair("call")
-  downloads = join_downloads(7)
-  for ms in 0..25_000 by 10 {
+// Both callers talk beside the downloads, and one sends a burst at 5 s.
+fn talk(call: Pair, downloads: [Pair], burst: Int, gap_ms: Int, from_ms: Int, to_ms: Int) {
+  for ms in from_ms..to_ms by 10 {
     if ms % 100 == 0 {
       for download in downloads { download.sender.send(ms) }
     }
@@ -66,7 +64,10 @@ fn report_of_call_with_burst(burst: Int, gap_ms: Int) -> Report {
 
     wait(10ms)
   }
+}
 
+fn report_of_call_with_burst(burst: Int, gap_ms: Int) -> Report {
+  talk(Pair("call"), join_downloads(7), burst, gap_ms, from_ms: 0, to_ms: 25_000)
   wait(5s)
   Report.fetch()
 }
@@ -81,6 +82,29 @@ test "a reserved call isn't cut back for one burst" {
 test "a call that's well over its reserved rate loses packets early" {
   with_exact_times("--kbit 512 --reserve call=170", () => {
     expect report_of_call_with_burst(50, gap_ms: 10).count("call", "early") > 0
+  })
+}
+
+test "a call that its reservation has spared loses packets early once that ends" {
+  with_exact_times("--kbit 512 --reserve call=170", () => {
+    (call, downloads) = (Pair("call"), join_downloads(7))
+    talk(call, downloads, burst: 50, gap_ms: 20, from_ms: 0, to_ms: 10_000)
+    expect reported("call", "early") == "0" and reserve("call", 0) == "ok\n"
+    talk(call, downloads, burst: 0, gap_ms: 20, from_ms: 10_000, to_ms: 11_000)
+    expect Report.fetch().count("call", "early") > 0
+  })
+}
+
+test "a new reservation pays for nothing until its allowance has grown" {
+  with_exact_times("--kbit 120", () => {
+    a = Pair("a")
+    wait(2s)
+    expect reserve("a", 80) == "ok\n"
+    for number, figures in ["1 0", "2 1"] {
+      a.sender.send(number)
+      wait(200ms)
+      expect reported("a", "delivered reserved-sent") == figures
+    }
   })
 }
 

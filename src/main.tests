@@ -281,6 +281,18 @@ test "a call that sends one picture, and goes on talking, loses nothing" {
   })
 }
 
+test "a second burst isn't spared if it comes before the first has cleared" {
+  with_exact_times("--kbit 512", () => {
+    page = Pair("page")
+    for number in 0..50 { page.sender.send(number) }
+    wait(1s)
+    for number in 50..100 { page.sender.send(number) }
+    heard = page.receiver.hear_numbers()
+    expect heard.count(number => number < 50) == 50 and heard.count(number => number >= 50) == 40
+    expect reported("page", "delivered early") == "90 10"
+  })
+}
+
 test "the attendant sees each pair's counts and delays, but only with the token" {
   with_relay(() => {
     pair("server", "reader", "download")
@@ -389,6 +401,19 @@ test "the relay stops promptly when it's told to" {
     since = checkpoint()
     send_sigterm()
     expect since.exit_codes() == [0] and checkpoint().at - since.at < 1000
+  })
+}
+
+test "at a shutdown, waiting packets are discarded and callers aren't told" {
+  with_exact_times("--kbit 12", () => {
+    call = Pair("call")
+    for number in 1..=3 { call.sender.send(number) }
+    wait(200ms)
+    since = checkpoint()
+    send_sigterm()
+    expect since.exit_codes() == [0]
+    expect call.receiver.hear()?.trim() == "data 1"
+    expect call.receiver.hear(5s) is none and call.sender.hear() is none
   })
 }
 

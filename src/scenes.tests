@@ -101,13 +101,18 @@ pub fn join_downloads(count: Int) -> List<Pair> {
   List.filled_by(count, number => Pair("download-{number}"))
 }
 
+// Returns all that the relay sends until it closes the connection.
+pub fn read_answer(connection: net.Conn) -> Text {
+  var text = ""
+  while connection.next() is some(bytes) { text.add(bytes.utf8_lossy()) }
+  text
+}
+
 // Sends a line to the attendant's port, and returns the whole answer.
 pub fn send_line(line: Str) -> Text {
   connection = net.connect("127.0.0.1", 8090)
   connection.add("{line}\n".bytes)
-  var text = ""
-  while connection.next() is some(bytes) { text.add(bytes.utf8_lossy()) }
-  text
+  read_answer(connection)
 }
 
 pub fn set_speed(kbit: Int) -> Text { send_line("speed {kbit} {token}") }

@@ -117,6 +117,15 @@ fn Pair.stream(self, first: Int, count: Int, gap: Duration) {
   }
 }
 
+test "a pair that has outrun a slow line loses nothing if the speed is raised in time" {
+  with_exact_times("--kbit 64", () => {
+    pair = Pair("a")
+    pair.stream(0, 60, gap: 7ms)
+    expect set_speed(512) == "ok\n"
+    expect pair.receiver.hear_numbers() == List.filled_by(60, number => number)
+  })
+}
+
 // Returns the most packets in a row that are missing from these numbers.
 fn longest_gap(numbers: [Int]) -> Int {
   List.filled_by(numbers.size - 1, at => numbers[at + 1] - numbers[at] - 1).max() else 0
