@@ -1,6 +1,5 @@
 // The queues and the line together. Nothing here waits or reads a clock.
 import ./allowance { millibits_in_a_byte }
-import ./codel { RoundTrip, tuning_for }
 import ./counts { Counts }
 import ./delays { Delays, Waits }
 import ./flow { turn_size }
@@ -10,6 +9,7 @@ import ./pairs { Seat }
 import ./plain_queue { PlainQueue }
 import ./reservations { Rate, Refusal, Reservation, Reservations }
 import ./scheduler { Departure, Scheduler }
+import ./tuning { RoundTrip, tuning_for }
 
 const turn_millibits = turn_size * millibits_in_a_byte
 

@@ -1,6 +1,7 @@
 import ./fixtures { start }
 import ./flow { Flow }
 import ./packet { Cost, header_size }
+import ./tuning { RoundTrip }
 
 fn bottleneck_of(names: [Str], speed: Speed = 1000, memory: Memory = 1 << 20) -> Bottleneck {
   var bottleneck = Bottleneck(speed, memory, round_trip: 100ms)

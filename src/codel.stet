@@ -3,25 +3,10 @@
 // itself. On a slow line a burst can take many intervals to drain, and makes all that follows it
 // late, though its sender slowed down long ago. A flow that keeps within its reserved rate isn't
 // dropped from at all, since its queue has to drain in the end.
-import ./line { Speed, crossing_time }
 import ./meter { Meter }
 import ./packet { Packet, max_cost }
 import ./reservations { Rate }
-
-pub type Interval = Duration where 1ms <= it <= 1m
-
-pub data Tuning {
-  target: Duration,    // A packet that waits this long is late.
-  interval: Interval,  // How long a sender gets to react.
-}
-
-pub type RoundTrip = Duration where 1ms <= it <= 10s, "has to be from 1ms to 10s"
-
-// On a slow line, a packet can wait for one large one even when there's no queue to speak of.
-pub fn tuning_for(speed: Speed, round_trip: RoundTrip) -> Tuning {
-  full_packet = crossing_time(speed, max_cost)
-  Tuning { target: max(5ms, full_packet * 3 / 2), interval: round_trip + full_packet * 2 }
-}
+import ./tuning { Interval, Tuning }
 
 // A flow that backs up again within this many intervals of a drop isn't given a fresh start.
 const intervals_remembered = 16

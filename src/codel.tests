@@ -1,4 +1,5 @@
 import ./fixtures { packet_costing, start }
+import ./tuning { Interval, Tuning, tuning_for }
 
 const usual = Tuning { target: 5ms, interval: 100ms }
 
@@ -107,10 +108,4 @@ test "the time to the next drop is scaled to a new interval, even if it's overdu
   var codel = Codel { next_drop_at: start + due_in, drops: 7 }
   codel.rescale(usual.interval, interval, pivot: start)
   expect codel == Codel { next_drop_at: start + scaled, drops: 7 }
-}
-
-test "a slower line is given more time" {
-  expect tuning_for(100_000, 100ms) == Tuning { target: 5ms, interval: 100240us }
-  expect tuning_for(120, 100ms) == Tuning { target: 150ms, interval: 300ms }
-  expect tuning_for(1, 10s) == Tuning { target: 18s, interval: 34s }
 }

@@ -1,10 +1,10 @@
 // The rule about turns, stated over any run of the scheduler. This is only here to be proved, and
 // the program doesn't call it.
-import ./codel { Tuning }
 import ./line { Speed }
 import ./packet { Packet }
 import ./reservations { Reservation }
 import ./scheduler { Scheduler }
+import ./tuning { Tuning }
 
 // There's a case for each way to change a scheduler.
 pub type Event =

@@ -1,9 +1,10 @@
 // One pair's queue. Packets join it at the back, and only ever leave from the front.
-import ./codel { Codel, Interval, Tuning, is_draining }
+import ./codel { Codel, is_draining }
 import ./counts { Counts, DropReason }
 import ./meter { Meter }
 import ./packet { Packet, max_cost, max_memory }
 import ./reservations { Rate }
+import ./tuning { Interval, Tuning }
 
 // The bytes that each flow is granted in a round. It's enough for any one packet.
 pub const turn_size = max_cost

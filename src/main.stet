@@ -9,11 +9,11 @@ import server/config
 import server/listener
 import ./attendant
 import ./bottleneck { Bottleneck }
-import ./codel { RoundTrip }
 import ./line { Speed }
 import ./packet { Memory }
 import ./relay { Queues }
 import ./reservations { Reservation }
+import ./tuning { RoundTrip }
 
 // Relays packets between paired callers, no faster than a slow line can carry them.
 // Set ATTENDANT_TOKEN to the token that the attendant will give.

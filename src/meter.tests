@@ -12,18 +12,18 @@ fn is_over_rate(times_ms: [Int], reserved: Rate = 120) -> Bool {
 
 test "a pair with no reservation is over its rate at once" { expect is_over_rate([0], reserved: 0) }
 
-test "after its burst, a pair may send a full allowance and then its rate" {
-  burst = List.filled(40, 0) + [50]
-  expect not is_over_rate(burst + [51, 51, 151, 251])
-  expect is_over_rate(burst + [51, 51, 51])
-  expect is_over_rate(burst + [51, 51, 151, 250])
+test "after its grace period, a pair may send a full allowance and then its rate" {
+  in_grace = List.filled(40, 0) + [50]
+  expect not is_over_rate(in_grace + [51, 51, 151, 251])
+  expect is_over_rate(in_grace + [51, 51, 51])
+  expect is_over_rate(in_grace + [51, 51, 151, 250])
 }
 
-test "the burst is counted from the first packet that's beyond the rate" {
+test "the grace period is counted from the first packet that's beyond the rate" {
   expect not is_over_rate([0, 0, 100, 200] + List.filled(40, 299) + List.filled(40, 349))
 }
 
-test "a second burst is over the rate, however much later it comes" {
+test "there's no second grace period, however much later a pair goes beyond its rate" {
   expect is_over_rate(List.filled(3, 0) + List.filled(3, 60_000) + [120_000])
 }
 

@@ -7,12 +7,12 @@
 //
 // A packet that its reservation's allowance covers goes before all of that, and is no part of a
 // round.
-import ./codel { Tuning }
 import ./counts { Counts }
 import ./flow { Flow, Payment, Weight }
 import ./line { Speed, crossing_time }
 import ./packet { Memory, Packet, max_cost }
 import ./reservations { Refusal, Reservation, Reservations }
+import ./tuning { Tuning }
 
 // Each flow is kept under its pair's name.
 pub type Scheduler {

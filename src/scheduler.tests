@@ -1,7 +1,7 @@
 import sim
-import ./codel { tuning_for }
 import ./fixtures { packet_costing, start }
 import ./packet { Cost }
+import ./tuning { tuning_for }
 
 fn scheduler_of(names: [Str], memory: Memory = 1 << 20) -> Scheduler {
   var scheduler = Scheduler(1000, memory, tuning_for(1000, 100ms))
