@@ -27,9 +27,9 @@ pub fn play_burst(edit scheduler: Scheduler, name: Str, first: Packet, events: [
   // The burst is over once a packet comes too late for it, by the interval at that time.
   var kept_until = began_at, is_over = false
   for event in events {
-    invariant scheduler.flows.has(name) and scheduler.flows[name].codel.clear_at >= began_at
-    invariant scheduler.flows[name].codel.spared_until >= kept_until
-    invariant is_over or scheduler.flows[name].codel.is_bursting
+    invariant scheduler.flows.has(name) and scheduler.flows[name].codel.burst.began_at >= began_at
+    invariant scheduler.flows[name].codel.burst.spared_until >= kept_until
+    invariant is_over or scheduler.flows[name].codel.burst.is_open
     invariant scheduler.flows[name].counts.cut_back() == earlier.cut_back()
 
     if scheduler.flows[name].waiting.first() is some(next) and next.arrived_at > kept_until {

@@ -63,7 +63,7 @@ test "the clock doesn't start while the queue shrinks by a quarter in each packe
   var codel = clear_codel()
   packet = Packet { ..packet_costing(100, start + 1s), ahead: 10_000 }
   expect not codel.should_drop(packet, behind, usual, start + 9s)
-  expect (codel.next_drop_at is not none) == is_started
+  expect (codel.clock.next_drop_at is not none) == is_started
 }
 
 test "a shorter interval spares a burst's packets that had arrived, and no others" {
@@ -77,7 +77,7 @@ test "a shorter interval spares a burst's packets that had arrived, and no other
   for late_by in [0us, 1us] {
     packet = packet_costing(100, start + last_spared + late_by)
     expect not codel.should_drop(packet, behind: 9000, usual, start + 2s)
-    expect (codel.next_drop_at is none) == (late_by == 0us)
+    expect (codel.clock.next_drop_at is none) == (late_by == 0us)
   }
 }
 
@@ -86,26 +86,17 @@ test "a longer interval extends a burst, unless a packet has already come too la
   var codel = clear_codel()
   codel.arrive(packet_costing(100, start + second_at), reserved: 0, usual.interval)
   codel.arrive(packet_costing(100, start + 200ms), reserved: 0, interval: 300ms)
-  expect codel.spared_until == start + last_spared
+  expect codel.burst.spared_until == start + last_spared
 }
 
 test "a slower line doesn't clear a flow whose burst is over" {
   (arrival, is_cleared) = each((100ms, true), (101ms, false))
   var codel = clear_codel()
-  codel.follow_target(usual.target, start)
+  expect not codel.should_drop(packet_costing(100), behind: 0, usual, start)
   packet = packet_costing(100, start + arrival)
   now = packet.arrived_at + 5ms
   slower = tuning_for(120, 100ms)
   codel.arrive(packet, reserved: 0, usual.interval)
-  codel.follow_target(slower.target, now)
   expect not codel.should_drop(packet, behind: 9000, slower, now)
-  expect (codel.clear_at == now) == is_cleared
-}
-
-test "the time to the next drop is scaled to a new interval, even if it's overdue" {
-  (due_in, interval, scaled): (Duration, Interval, Duration) =
-    each((80ms, 50ms, 40ms), (80ms, 1s, 800ms), (-1s, 10ms, -100ms))
-  var codel = Codel { next_drop_at: start + due_in, drops: 7 }
-  codel.rescale(usual.interval, interval, pivot: start)
-  expect codel == Codel { next_drop_at: start + scaled, drops: 7 }
+  expect (codel.burst.began_at == now) == is_cleared
 }

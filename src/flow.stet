@@ -73,7 +73,7 @@ pub spec fn Flow.is_rest_of(self, earlier: [Packet]) -> Bool {
 
 // Whether there's a next packet, and it's no part of a burst.
 pub spec fn Flow.is_past_burst(self) -> Bool {
-  @queue().first() is some(next) and next.arrived_at > @codel.spared_until
+  @queue().first() is some(next) and next.arrived_at > @codel.burst.spared_until
 }
 
 pub spec fn Flow.is_same_but_for_excess(self, other: Flow) -> Bool {
@@ -87,7 +87,8 @@ pub fn Flow.new() -> Flow { Flow {} }
 pub fn Flow.push(edit self, take packet: Packet, reserved: Rate, interval: Interval) {
   proved require @held <= max_memory
   claim @queue() == (old self).queue() + [packet]
-  claim @codel.clear_at == if old @held <= 1500 { packet.arrived_at } else { old @codel.clear_at }
+  claim @codel.burst.began_at
+    == if old @held <= 1500 { packet.arrived_at } else { old @codel.burst.began_at }
   claim if reserved == 0 { @codel.meter.is_over_rate }
   claim Meter.add(packet: packet, reserved: reserved, interval: interval) called
 
@@ -149,12 +150,12 @@ pub fn Flow.serve(edit self, payment: Payment, tuning: Tuning, now: MonotonicTim
   // A flow that's backed up has a drop coming, unless it has been draining ever since its burst.
   // It loses the packet once that's due, if it's over any reserved rate.
   claim if (old self).is_past_burst()
-      and @codel.is_late((old self).queue()[0], tuning, now)
+      and @codel.lateness.is_late((old self).queue()[0], now)
       and @held > 1500 {
-    (@codel.next_drop_at is none)
-        == ((old @codel.next_drop_at) is none and is_draining((old self).queue()[0], @held))
+    (@codel.clock.next_drop_at is none)
+        == ((old @codel.clock.next_drop_at) is none and is_draining((old self).queue()[0], @held))
       and (result is none)
-        == ((old @codel.next_drop_at) is some(due_at)
+        == ((old @codel.clock.next_drop_at) is some(due_at)
           and now >= due_at
           and old @codel.meter.is_over_rate)
   } else {
@@ -163,22 +164,21 @@ pub fn Flow.serve(edit self, payment: Payment, tuning: Tuning, now: MonotonicTim
 
   // Once its burst is over, a lower speed makes all that it has waiting late, and nothing else
   // does.
-  claim @codel.target == tuning.target
-  claim @codel.late_until
-    == if tuning.target > old @codel.target and not old @codel.is_bursting {
+  claim @codel.lateness.target == tuning.target
+  claim @codel.lateness.late_until
+    == if tuning.target > old @codel.lateness.target and not old @codel.burst.is_open {
       now
     } else {
-      old @codel.late_until
+      old @codel.lateness.late_until
     }
 
-  claim @codel.clear_at == old @codel.clear_at or @codel.clear_at == now
-  claim @codel.spared_until >= old @codel.spared_until
-  claim if old @codel.is_bursting { @codel.is_bursting }
+  claim @codel.burst.began_at == old @codel.burst.began_at or @codel.burst.began_at == now
+  claim @codel.burst.spared_until >= old @codel.burst.spared_until
+  claim if old @codel.burst.is_open { @codel.burst.is_open }
   claim @counts.cut_back() == (old @counts).cut_back() + if result is none { 1 } else { 0 }
 
   packet = @waiting.pop_front() else never
   @held -= packet.cost()
-  @codel.follow_target(tuning.target, now)
   if @codel.should_drop(packet, behind: @held, tuning, now) {
     @counts.add_drop(:early)
     return none

@@ -70,16 +70,13 @@ pub fn Scheduler.set_speed(
       and flow.sent_lately() == was.sent_lately()
       and flow.streak == was.streak
       and flow.excess == was.excess
-      and flow.codel.drops == was.codel.drops
-      and flow.codel.clear_at == was.codel.clear_at
-      and (flow.codel.next_drop_at is none) == (was.codel.next_drop_at is none)
+      and flow.codel.clock.drops == was.codel.clock.drops
+      and (flow.codel.clock.next_drop_at is none) == (was.codel.clock.next_drop_at is none)
   }
 
   // It neither cuts a burst that's waiting, nor makes a burst of packets that came after one.
   claim every name, was in old @flows {
-    @flows[name].codel.spared_until == was.codel.spared_until
-      and @flows[name].codel.is_bursting == was.codel.is_bursting
-      and @flows[name].codel.meter == was.codel.meter
+    @flows[name].codel.burst == was.codel.burst and @flows[name].codel.meter == was.codel.meter
   }
 
   old_speed = @reservations.line_speed
@@ -201,20 +198,21 @@ pub fn Scheduler.add(edit self, name: Str, take packet: Packet) {
     if other != name {
       codel == flow.codel
     } else if flow.held <= 1500 {
-      codel.clear_at == packet.arrived_at
-        and codel.is_bursting
-        and codel.spared_until == max(flow.codel.spared_until, packet.arrived_at)
+      codel.burst.began_at == packet.arrived_at
+        and codel.burst.is_open
+        and codel.burst.spared_until == max(flow.codel.burst.spared_until, packet.arrived_at)
     } else {
-      codel.clear_at == flow.codel.clear_at
-        and codel.next_drop_at == flow.codel.next_drop_at
-        and codel.drops == flow.codel.drops
-        and codel.is_bursting
-          == (flow.codel.is_bursting and packet.arrived_at - codel.clear_at <= @tuning.interval)
-        and codel.spared_until
-          == if codel.is_bursting {
-            max(flow.codel.spared_until, packet.arrived_at)
+      codel.burst.began_at == flow.codel.burst.began_at
+        and codel.clock.next_drop_at == flow.codel.clock.next_drop_at
+        and codel.clock.drops == flow.codel.clock.drops
+        and codel.burst.is_open
+          == (flow.codel.burst.is_open
+            and packet.arrived_at - codel.burst.began_at <= @tuning.interval)
+        and codel.burst.spared_until
+          == if codel.burst.is_open {
+            max(flow.codel.burst.spared_until, packet.arrived_at)
           } else {
-            flow.codel.spared_until
+            flow.codel.burst.spared_until
           }
     }
   }
@@ -452,8 +450,8 @@ pub fn Scheduler.step(edit self, now: MonotonicTime) -> Step {
 
   // It ends no burst.
   claim every name, flow in old @flows {
-    @flows[name].codel.spared_until >= flow.codel.spared_until
-      and if flow.codel.is_bursting { @flows[name].codel.is_bursting }
+    @flows[name].codel.burst.spared_until >= flow.codel.burst.spared_until
+      and if flow.codel.burst.is_open { @flows[name].codel.burst.is_open }
   }
 
   // A flow loses nothing while the packet at its front is part of a burst, or while it keeps within
@@ -465,7 +463,8 @@ pub fn Scheduler.step(edit self, now: MonotonicTime) -> Step {
   }
 
   claim every name, flow in old @flows {
-    @flows[name].codel.clear_at == flow.codel.clear_at or @flows[name].codel.clear_at == now
+    @flows[name].codel.burst.began_at == flow.codel.burst.began_at
+      or @flows[name].codel.burst.began_at == now
   }
 
   claim before Flow.serve(_, _, tuning, served_at) { tuning == old @tuning and served_at == now }
