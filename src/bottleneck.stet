@@ -170,7 +170,6 @@ pub fn Bottleneck.arrive(edit self, to: Seat, take bytes: List<u8>, now: Monoton
   plain_wait = @plain_queue.arrive(packet.cost(), now)
   @delays.get_or_insert(to.name, Delays {}).add_plain(plain_wait)
   @all_delays.add_plain(plain_wait)
-  @scheduler.share_out(now)
   @scheduler.add(to.name, packet)
 }
 

@@ -49,7 +49,6 @@ pub fn play_burst(edit scheduler: Scheduler, name: Str, first: Packet, events: [
       }
       :turn(now) => if now >= began_at { _ = scheduler.step(now) }
       :idle_round => if scheduler.held == 0 { scheduler.end_idle_round() }
-      :sharing_out(now) => scheduler.share_out(now)
       :too_large(sender) => scheduler.count_too_large(sender)
       :unsent(sender) => scheduler.count_unsent(sender)
       :tidying => scheduler.release_spare_memory()

@@ -18,6 +18,26 @@ pub type Codel {
   pub readonly clock: DropClock = DropClock(),
 }
 
+// Whether this is `was` once a packet has arrived. If the flow is clear, that begins a burst, which
+// lasts until a packet comes more than an interval later. A flow with no rate is always over it.
+pub spec fn Codel.has_received(
+  self,
+  packet: Packet,
+  was: Codel,
+  is_clear: Bool,
+  reserved: Rate,
+  interval: Interval,
+) -> Bool {
+  now = packet.arrived_at
+  is_in_burst = is_clear or was.burst.is_open and now - was.burst.began_at <= interval
+  spared_until = was.burst.spared_until
+  @burst.began_at == (if is_clear { now } else { was.burst.began_at })
+    and @burst.is_open == is_in_burst
+    and @burst.spared_until == (if is_in_burst { max(spared_until, now) } else { spared_until })
+    and (is_clear or @clock == was.clock)
+    and (reserved > 0 or @meter.is_over_rate)
+}
+
 pub fn Codel.new() -> Codel { Codel {} }
 
 // Call this whenever the flow has no standing queue.

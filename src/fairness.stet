@@ -11,7 +11,6 @@ pub type Event =
   | arrival(Text, Packet)
   | turn(MonotonicTime)
   | idle_round
-  | sharing_out(MonotonicTime)
   | opening(Text)
   | closing(Text)
   | too_large(Text)
@@ -38,7 +37,6 @@ pub fn lead(edit scheduler: Scheduler, events: [Event], rival: Str, steady: Str)
     match event {
       :arrival(name, packet) => scheduler.add(name, packet)
       :idle_round => if scheduler.held == 0 { scheduler.end_idle_round() }
-      :sharing_out(now) => scheduler.share_out(now)
       :too_large(name) => scheduler.count_too_large(name)
       :unsent(name) => scheduler.count_unsent(name)
       :tidying => scheduler.release_spare_memory()

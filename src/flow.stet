@@ -1,6 +1,7 @@
 // One pair's queue. Packets join it at the back, and only ever leave from the front.
 import ./codel { Codel, is_draining }
 import ./counts { Counts, DropReason }
+import ./excess { Excess }
 import ./meter { Meter }
 import ./packet { Packet, max_cost, max_memory }
 import ./reservations { Rate }
@@ -20,12 +21,6 @@ const small_cost = 400
 const call_streak = turn_size + max_cost
 
 type Streak = Int where 0 <= it <= call_streak
-
-// What a flow has offered beyond its share of the line is remembered up to this many bytes. With no
-// limit, the fastest download would lose every packet while another one held all the memory.
-const max_excess = 8 * max_cost
-
-type Excess = Int where 0 <= it <= max_excess
 
 // The lesser weight goes first. So calls go ahead of all other flows, whose bytes alone say too
 // little: a download that has just started, or whose last turn was short, has sent few.
@@ -50,8 +45,8 @@ pub type Flow {
   // credit.
   pub readonly streak: Streak = 0,
 
-  // The bytes that have arrived, less its share of the line and what its allowance has paid for.
-  pub readonly excess: Excess = 0,
+  // Nothing here goes by this. It's for src/room.stet.
+  pub excess: Excess = Excess(),
 }
   // Every packet is counted as delivered, dropped or waiting.
   claim @counts.received
@@ -61,7 +56,7 @@ pub type Flow {
       + @counts.undeliverable
       + @waiting.size
 
-  claim @held == @queue().sum(packet => packet.cost())
+  claim @held == @waiting.into_list().sum(packet => packet.cost())
   claim @sent_this_round + @credit < turn_size + max_cost
 
 pub spec fn Flow.queue(self) -> [Packet] { @waiting.into_list() }
@@ -76,6 +71,31 @@ pub spec fn Flow.is_past_burst(self) -> Bool {
   @queue().first() is some(next) and next.arrived_at > @codel.burst.spared_until
 }
 
+// Whether this is the flow `was` once a packet has arrived, less any that it has dropped for room.
+pub spec fn Flow.has_received(
+  self,
+  packet: Packet,
+  was: Flow,
+  reserved: Rate,
+  interval: Interval,
+) -> Bool {
+  is_counted = @counts.received == was.counts.received + 1
+    and @counts.delivered == was.counts.delivered
+    and @counts.dropped_early == was.counts.dropped_early
+    and @counts.undeliverable == was.counts.undeliverable
+
+  // Arriving earns no credit and makes no flow lighter, even after a pause.
+  loses_savings = was.held == 0 and packet.cost() > 400
+  earns_nothing = @credit == (if loses_savings { min(was.credit, 1500) } else { was.credit })
+    and @sent_lately() == was.sent_lately()
+    and @streak == was.streak
+
+  @is_rest_of(was.queue() + [packet])
+    and is_counted
+    and earns_nothing
+    and @codel.has_received(packet, was.codel, is_clear: was.held <= 1500, reserved, interval)
+}
+
 pub spec fn Flow.is_same_but_for_excess(self, other: Flow) -> Bool {
   identical(self, Flow { ..other, excess: @excess })
 }
@@ -87,9 +107,7 @@ pub fn Flow.new() -> Flow { Flow {} }
 pub fn Flow.push(edit self, take packet: Packet, reserved: Rate, interval: Interval) {
   proved require @held <= max_memory
   claim @queue() == (old self).queue() + [packet]
-  claim @codel.burst.began_at
-    == if old @held <= 1500 { packet.arrived_at } else { old @codel.burst.began_at }
-  claim if reserved == 0 { @codel.meter.is_over_rate }
+  claim @has_received(packet, old self, reserved, interval)
   claim Meter.add(packet: packet, reserved: reserved, interval: interval) called
 
   // One packet isn't a standing queue, however long the other flows keep it waiting for its turn.
@@ -100,7 +118,6 @@ pub fn Flow.push(edit self, take packet: Packet, reserved: Rate, interval: Inter
   if @held == 0 and packet.cost() > small_cost { @credit = min(@credit, turn_size) }
   @counts.received += 1
   @held += packet.cost()
-  @excess = min(@excess + packet.cost(), max_excess)
   @waiting.push_back(packet)
   @longest = max(@longest, @waiting.size)
 }
@@ -118,11 +135,6 @@ pub fn Flow.weight(self) -> Weight? {
   cost = (try @waiting.first()).cost()
   if cost <= @credit { (not @is_call(), @sent_lately() + cost) } else { none }
 }
-
-// In a small memory every flow holds one packet or none, and only its excess marks a download.
-pub fn Flow.demand(self) -> Int { @held + @excess }
-
-pub fn Flow.reduce_excess(edit self, bytes: Size) { @excess = max(@excess - bytes, 0) }
 
 pub fn Flow.sent_lately(self) -> Int { @sent_last_round + @sent_this_round }
 
@@ -194,10 +206,7 @@ pub fn Flow.serve(edit self, payment: Payment, tuning: Tuning, now: MonotonicTim
         0
       }
     }
-    :allowance => {
-      @counts.reserved_sent += 1
-      @excess = max(@excess - packet.cost(), 0)
-    }
+    :allowance => @counts.reserved_sent += 1
   }
 
   @counts.delivered += 1

@@ -8,10 +8,12 @@
 // A packet that its reservation's allowance covers goes before all of that, and is no part of a
 // round.
 import ./counts { Counts }
+import ./excess { Excess }
 import ./flow { Flow, Payment, Weight }
-import ./line { Speed, crossing_time }
-import ./packet { Memory, Packet, max_cost }
+import ./line { Speed }
+import ./packet { Memory, Packet }
 import ./reservations { Refusal, Reservation, Reservations }
+import ./room
 import ./tuning { Tuning }
 
 // Each flow is kept under its pair's name.
@@ -114,191 +116,46 @@ pub fn Scheduler.close(edit self, name: Str) -> Counts {
   flow.counts
 }
 
-// Takes what the line could have carried since the last call off the flows' excess, in equal parts
-// among those that have any. Rounds are no measure of that, since a download whose packets find no
-// room misses its turns.
-pub fn Scheduler.share_out(edit self, now: MonotonicTime) {
-  // It changes nothing else, and no excess grows.
-  claim @flows.size == (old @flows).size
-  claim every name, was in old @flows {
-    @flows.get(name) is some(flow)
-      and flow.excess <= was.excess
-      and flow.is_same_but_for_excess(was)
-  }
-
-  speed = @reservations.line_speed
-
-  // This visits every flow, so it isn't done for each small packet.
-  if now - @shared_until < crossing_time(speed, max_cost) { return }
-
-  // Even the slowest line clears every excess in two days, and much longer could overflow.
-  bytes = min(now - @shared_until, 48h).micros() * speed / 8000
-  @shared_until = now
-  senders = @flows.count((_, flow) => flow.excess > 0)
-  if senders == 0 { return }
-  for _, edit flow in @flows { flow.reduce_excess(bytes / senders) }
-}
-
-// Queues a packet. If memory overflows, the greediest flow loses its oldest packets.
+// Queues a packet, and has src/room.stet make room for it.
 pub fn Scheduler.add(edit self, name: Str, take packet: Packet) {
-  // The packet joins the back of its own flow's queue, and nothing is reordered.
-  claim every other, flow in old @flows {
-    @flows.has(other)
-      and @flows[other].is_rest_of(flow.queue() + if other == name { [packet] } else { [] })
-  }
+  // The packet joins the back of its own flow's queue, and is counted there.
+  claim (old @flows).get(name) is some(was)
+    and @flows.get(name) is some(flow)
+    and flow.has_received(packet, was, @reservations.kbit_of(name), @tuning.interval)
 
-  // It's counted as received by its own flow, and what makes room for it as dropped for room.
-  claim every other, flow in old @flows {
-    counts = @flows[other].counts
-    counts.received == flow.counts.received + if other == name { 1 } else { 0 }
-      and counts.delivered == flow.counts.delivered
-      and counts.dropped_early == flow.counts.dropped_early
-      and counts.undeliverable == flow.counts.undeliverable
-  }
+  claim Excess.add(cost: packet.cost()) called
 
-  // Arriving earns no credit and makes no flow lighter, even after a pause.
-  claim every other, flow in old @flows {
-    loses_savings = other == name and flow.held == 0 and packet.cost() > 400
-    @flows[other].credit == (if loses_savings { min(flow.credit, 1500) } else { flow.credit })
-      and @flows[other].sent_lately() == flow.sent_lately()
-      and @flows[other].streak == flow.streak
-  }
-
-  // A flow loses nothing unless memory overflows, and it holds more than an equal share of it.
-  claim every other, flow in old @flows {
-    wanted = flow.held + if other == name { packet.cost() } else { 0 }
-    if old @held + packet.cost() <= @memory or wanted <= @memory / (old @flows).size {
-      @flows[other].held == wanted and @flows[other].counts.cut_back() == flow.counts.cut_back()
-    }
-  }
-
-  // That share can be less than one packet. So no flow loses anything while another is left over
-  // its share with more, counting both what each holds and its excess.
-  claim every other, flow in old @flows {
-    wanted = flow.held + if other == name { packet.cost() } else { 0 }
-    @flows[other].held == wanted or every _, rival in @flows {
-      rival.held <= @memory / (old @flows).size
-        or rival.held + rival.excess <= wanted + @flows[other].excess
-    }
-  }
-
-  // Only the sender's excess grows, and only by this packet.
-  claim every other, flow in old @flows {
-    @flows[other].excess
-      == if other == name { min(flow.excess + packet.cost(), 12_000) } else { flow.excess }
-  }
-
-  // The dropping stops as soon as there's room.
-  claim @held == old @held + packet.cost() or @held > @memory - 1500
-
-  // A flow with no more than one full packet waiting is clear, so this may begin a burst. That
-  // lasts until a packet comes more than an interval after the flow was last clear.
-  claim every other, flow in old @flows {
-    codel = @flows[other].codel
-    if other != name {
-      codel == flow.codel
-    } else if flow.held <= 1500 {
-      codel.burst.began_at == packet.arrived_at
-        and codel.burst.is_open
-        and codel.burst.spared_until == max(flow.codel.burst.spared_until, packet.arrived_at)
-    } else {
-      codel.burst.began_at == flow.codel.burst.began_at
-        and codel.clock.next_drop_at == flow.codel.clock.next_drop_at
-        and codel.clock.drops == flow.codel.clock.drops
-        and codel.burst.is_open
-          == (flow.codel.burst.is_open
-            and packet.arrived_at - codel.burst.began_at <= @tuning.interval)
-        and codel.burst.spared_until
-          == if codel.burst.is_open {
-            max(flow.codel.burst.spared_until, packet.arrived_at)
-          } else {
-            flow.codel.burst.spared_until
-          }
-    }
-  }
-
-  // The packet is set against its own name's rate. A name with none is always over it.
+  // It's set against its own name's rate.
   claim before Flow.push(_, queued, reserved, interval) {
     queued == packet
       and reserved == (old @reservations).kbit_of(name)
       and interval == old @tuning.interval
   }
 
-  claim if (old @reservations).kbit_of(name) == 0 { @flows[name].codel.meter.is_over_rate }
+  // The other flows only make room for it.
+  claim every other, was in old @flows {
+    @flows.has(other)
+      and if other != name {
+        room.has_only_made_room(@flows[other], was)
+          and @flows[other].excess.bytes <= was.excess.bytes
+      }
+  }
 
+  // Only the rule for room drops anything, so a flow that fits in memory loses nothing.
+  claim never uses Counts.add_drop except [room.make_room]
+  claim every other, was in old @flows {
+    wanted = was.held + if other == name { packet.cost() } else { 0 }
+    if old @held + packet.cost() <= @memory or wanted <= @memory / (old @flows).size {
+      @flows[other].held == wanted and @flows[other].counts.cut_back() == was.counts.cut_back()
+    }
+  }
+
+  room.share_out(edit @flows, edit @shared_until, @reservations.line_speed, packet.arrived_at)
   edit flow = open_flow(edit @flows, name)
   @held += packet.cost()
+  flow.excess.add(packet.cost())
   flow.push(packet, @reservations.kbit_of(name), @tuning.interval)
-  prove @held == @flows.values().sum(each => each.held)
-  spec offered = @flows
-  spec offered_bytes = @held
-  share = @memory / @flows.size
-  while @held > @memory {
-    invariant @held == @flows.values().sum(each => each.held)
-    invariant @flows.size == offered.size and @held <= offered_bytes
-    invariant every other, was in offered {
-      @flows.has(other)
-        and @flows[other].held <= was.held
-        and @flows[other].excess == was.excess
-        and if offered_bytes <= @memory or was.held <= share {
-          @flows[other].held == was.held and @flows[other].counts == was.counts
-        }
-    }
-
-    invariant @held == offered_bytes or @held > @memory - 1500
-    invariant every other, was in offered {
-      @flows[other].held == was.held
-        or every _, rival in @flows { rival.held <= share or rival.demand() <= was.demand() }
-    }
-
-    proof some_flow_is_over_its_share(@flows, @memory)
-    loser = greediest(@flows, share) else never
-    edit victim = open_flow(edit @flows, loser)
-    prove not victim.waiting.is_empty()
-    held_before = victim.held
-    victim.drop_oldest(:no_room)
-    @held -= held_before - victim.held
-  }
-}
-
-proof fn some_flow_is_over_its_share(flows: Map<Text, Flow>, memory: Memory) {
-  require flows.values().sum(flow => flow.held) > memory
-  claim any _, flow in flows { flow.held > memory / flows.size }
-
-  // Otherwise the total would be at most a share times the number of flows.
-  if every _, flow in flows { flow.held <= memory / flows.size } {
-    sum_bounds(flows.values(), flow => flow.held, 0, memory / flows.size)
-  }
-}
-
-// Of the flows that hold more than their share, finds the one with the greatest demand.
-fn greediest(flows: Map<Text, Flow>, share: Size) -> Text? {
-  claim (result is none) == every _, flow in flows { flow.held <= share }
-  claim if result is some(name) {
-    flows.has(name)
-      and flows[name].held > share
-      and every _, flow in flows { flow.held <= share or flow.demand() <= flows[name].demand() }
-  }
-
-  var best: Str? = none, most = 0
-  for name, flow in flows {
-    invariant match best {
-      some(so_far) =>
-        flows.has(so_far) and flows[so_far].held > share and most == flows[so_far].demand()
-      none => most == 0
-    }
-
-    invariant every seen, other in flows {
-      _rest.has(seen) or other.held <= share or other.demand() <= most
-    }
-
-    if flow.held > share and flow.demand() > most {
-      best = name
-      most = flow.demand()
-    }
-  }
-
-  best
+  room.make_room(edit @flows, edit @held, @memory)
 }
 
 pub fn Scheduler.count_too_large(edit self, name: Str) {
@@ -498,7 +355,11 @@ pub fn Scheduler.step(edit self, now: MonotonicTime) -> Step {
   served = flow.serve(payment, @tuning, now)
   @held -= held_before - flow.held
   packet = served else return :dropped
-  if payment is :allowance { @reservations.spend(name, packet.cost(), now) }
+  if payment is :allowance {
+    @reservations.spend(name, packet.cost(), now)
+    flow.excess.reduce(packet.cost())
+  }
+
   :sent(Departure { name, packet, payment })
 }
 

@@ -159,13 +159,12 @@ test "the download still makes the room when idle pairs shrink an equal share to
 }
 
 test "the line's time is shared among the flows that have an excess, at the speed that it had" {
-  var scheduler = scheduler_of(["a", "b", "idle"])
-  scheduler.share_out(start)
+  var scheduler = scheduler_of(["a", "b", "idle", "new"])
   scheduler.add_many("a", 10, cost: 1500)
   scheduler.add_many("b", 1, cost: 1500)
   expect scheduler.set_speed(4000, tuning_for(4000, 100ms), start + 8ms, free_at: start) is none
-  scheduler.share_out(start + 10ms)
-  expect scheduler.flows.values().map(flow => flow.excess) == [11_000, 500, 0]
+  scheduler.add("new", packet_costing(100, start + 10ms))
+  expect scheduler.flows.values().map(flow => flow.excess.bytes) == [11_000, 500, 0, 100]
 }
 
 test "what an allowance has paid for doesn't count against its flow when memory overflows" {

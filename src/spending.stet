@@ -34,7 +34,6 @@ pub fn bytes_spent(
     match event {
       :arrival(sender, packet) => scheduler.add(sender, packet)
       :idle_round => if scheduler.held == 0 { scheduler.end_idle_round() }
-      :sharing_out(now) => scheduler.share_out(now)
       :too_large(sender) => scheduler.count_too_large(sender)
       :unsent(sender) => scheduler.count_unsent(sender)
       :tidying => scheduler.release_spare_memory()
