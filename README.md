@@ -249,7 +249,7 @@ packets in every interval, a few at a time, whatever the speeds.
   someone who can forge a caller's address and port can send in its name.
 
 No index or sum in the relay's own code can fail, apart from 64-bit counts of packets. The proofs
-about whole runs are in src/pacing.stet, src/fairness.stet, src/spending.stet and src/bursts.stet.
+about whole runs are in src/runs/.
 
 ## What's checked as it runs
 

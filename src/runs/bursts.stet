@@ -1,8 +1,8 @@
 // The rule about bursts, stated over any run of the scheduler. This is only here to be proved, and
 // the program doesn't call it.
-import ./fairness { Event }
-import ./packet { Packet }
-import ./scheduler { Scheduler }
+import ./events { Event, play }
+import ../packet { Packet }
+import ../scheduler { Scheduler }
 
 // Whether there's room for all that `name` has waiting, once `sender` has added this packet.
 fn fits(scheduler: Scheduler, name: Str, sender: Str, packet: Packet) -> Bool {
@@ -48,18 +48,8 @@ pub fn play_burst(edit scheduler: Scheduler, name: Str, first: Packet, events: [
         scheduler.add(sender, packet)
       }
       :turn(now) => if now >= began_at { _ = scheduler.step(now) }
-      :idle_round => if scheduler.held == 0 { scheduler.end_idle_round() }
-      :too_large(sender) => scheduler.count_too_large(sender)
-      :unsent(sender) => scheduler.count_unsent(sender)
-      :tidying => scheduler.release_spare_memory()
-      :reserving(wanted, now) => _ = scheduler.reserve(wanted, now)
-      :setting_speed(speed, tuning, now, free_at) =>
-        _ = scheduler.set_speed(speed, tuning, now, free_at)
-      :opening(other) => scheduler.open(other)
-      :closing(other) => {
-        if other == name { break }
-        _ = scheduler.close(other)
-      }
+      :closing(other) if other == name => break
+      else => play(edit scheduler, event)
     }
   }
 }

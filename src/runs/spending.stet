@@ -1,9 +1,9 @@
 // The rule about allowances, stated over any run of the scheduler. This is only here to be proved,
 // and the program doesn't call it.
-import ./allowance { Allowance }
-import ./fairness { Event }
-import ./line { Speed }
-import ./scheduler { Scheduler }
+import ../allowance { Allowance }
+import ./events { Event, play }
+import ../line { Speed }
+import ../scheduler { Scheduler }
 
 // What a rate gives in this time, plus one full allowance.
 spec fn most_millibits(kbit: Speed, time: Duration) -> Int {
@@ -32,15 +32,6 @@ pub fn bytes_spent(
 
     spec left = scheduler.reservations.allowances[name]
     match event {
-      :arrival(sender, packet) => scheduler.add(sender, packet)
-      :idle_round => if scheduler.held == 0 { scheduler.end_idle_round() }
-      :too_large(sender) => scheduler.count_too_large(sender)
-      :unsent(sender) => scheduler.count_unsent(sender)
-      :tidying => scheduler.release_spare_memory()
-      :setting_speed(speed, tuning, now, free_at) =>
-        _ = scheduler.set_speed(speed, tuning, now, free_at)
-      :opening(pair) => scheduler.open(pair)
-      :closing(pair) => _ = scheduler.close(pair)
       :reserving(wanted, now) => if from <= now <= to {
         if wanted.name == name and not 0 < wanted.kbit <= kbit { break }
         proof growth_fits(bytes, left, kbit, from, now, to)
@@ -53,6 +44,7 @@ pub fn bytes_spent(
           bytes += departure.packet.cost()
         }
       }
+      else => play(edit scheduler, event)
     }
   }
 

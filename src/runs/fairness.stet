@@ -1,23 +1,7 @@
 // The rule about turns, stated over any run of the scheduler. This is only here to be proved, and
 // the program doesn't call it.
-import ./line { Speed }
-import ./packet { Packet }
-import ./reservations { Reservation }
-import ./scheduler { Scheduler }
-import ./tuning { Tuning }
-
-// There's a case for each way to change a scheduler.
-pub type Event =
-  | arrival(Text, Packet)
-  | turn(MonotonicTime)
-  | idle_round
-  | opening(Text)
-  | closing(Text)
-  | too_large(Text)
-  | unsent(Text)
-  | tidying
-  | reserving(Reservation, MonotonicTime)
-  | setting_speed(Speed, Tuning, now: MonotonicTime, free_at: MonotonicTime)
+import ./events { Event, play }
+import ../scheduler { Scheduler }
 
 // Returns how many more bytes `rival` sends in turns than `steady`, up to the time that `steady`
 // has nothing waiting or one of the two is closed.
@@ -35,25 +19,16 @@ pub fn lead(edit scheduler: Scheduler, events: [Event], rival: Str, steady: Str)
 
     if scheduler.flows[steady].held == 0 { break }
     match event {
+      // An arrival can cost its flow some credit, but not while that has a packet waiting.
       :arrival(name, packet) => scheduler.add(name, packet)
-      :idle_round => if scheduler.held == 0 { scheduler.end_idle_round() }
-      :too_large(name) => scheduler.count_too_large(name)
-      :unsent(name) => scheduler.count_unsent(name)
-      :tidying => scheduler.release_spare_memory()
-      :reserving(wanted, now) => _ = scheduler.reserve(wanted, now)
-      :setting_speed(speed, tuning, now, free_at) =>
-        _ = scheduler.set_speed(speed, tuning, now, free_at)
-      :opening(name) => scheduler.open(name)
-      :closing(name) => {
-        if name == rival or name == steady { break }
-        _ = scheduler.close(name)
-      }
+      :closing(name) if name == rival or name == steady => break
       :turn(now) => {
         :sent(departure) = scheduler.step(now) else continue
         if departure.payment is :allowance { continue }
         if departure.name == rival { bytes += departure.packet.cost() }
         if departure.name == steady { bytes -= departure.packet.cost() }
       }
+      else => play(edit scheduler, event)
     }
   }
 

@@ -1,9 +1,9 @@
 // The rule about the line's speed, stated over any run. This is only here to be proved, and the
 // program doesn't call it.
-import ./bottleneck { Bottleneck }
-import ./line { Speed }
-import ./pairs { Seat }
-import ./reservations { Reservation }
+import ../bottleneck { Bottleneck }
+import ../line { Speed }
+import ../pairs { Seat }
+import ../reservations { Reservation }
 
 pub type Event =
   | arrival(Seat, List<u8>)
