@@ -22,9 +22,17 @@ const call_streak = turn_size + max_cost
 
 type Streak = Int where 0 <= it <= call_streak
 
-// The lesser weight goes first. So calls go ahead of all other flows, whose bytes alone say too
-// little: a download that has just started, or whose last turn was short, has sent few.
-pub type Weight = (Bool, Int)
+// Where a flow stands in a round.
+pub data Rank {
+  is_call: Bool,
+  weight: Int,  // the bytes sent in this round and the last, once its next packet has gone
+}
+
+// Calls go ahead of all other flows, whose weights alone say too little: a download that has just
+// started, or whose last turn was short, is light. Apart from that, the lighter flow goes first.
+pub fn Rank.goes_before(self, other: Rank) -> Bool {
+  if @is_call == other.is_call { @weight < other.weight } else { @is_call }
+}
 
 // What a packet's time on the line is taken from.
 pub type Payment = turn | allowance
@@ -129,18 +137,18 @@ pub fn Flow.is_call(self) -> Bool {
   @streak == call_streak and @waiting.first() is some(next) and next.cost() <= small_cost
 }
 
-// Returns whether the flow isn't a call, and how many bytes it will have sent in this round and the
-// last once its next packet has gone. It's none if there's no next packet, or no credit for it.
-pub fn Flow.weight(self) -> Weight? {
+// It's none if there's no next packet, or no credit for it.
+pub fn Flow.rank(self) -> Rank? {
   cost = (try @waiting.first()).cost()
-  if cost <= @credit { (not @is_call(), @sent_lately() + cost) } else { none }
+  if cost > @credit { return none }
+  Rank { is_call: @is_call(), weight: @sent_lately() + cost }
 }
 
 pub fn Flow.sent_lately(self) -> Int { @sent_last_round + @sent_this_round }
 
 // Returns the oldest packet to be sent, or none if it's dropped early. A drop costs no credit.
 pub fn Flow.serve(edit self, payment: Payment, tuning: Tuning, now: MonotonicTime) -> Packet? {
-  require if payment is :turn { @weight() is not none } else { not @waiting.is_empty() }
+  require if payment is :turn { @rank() is not none } else { not @waiting.is_empty() }
   claim @queue() == (old self).queue()[1..]
   claim if result is some(packet) { packet == (old self).queue()[0] }
   claim @credit == old @credit - if payment is :turn { result?.cost() else 0 } else { 0 }
@@ -246,7 +254,7 @@ pub fn Flow.count_unsent(edit self) {
 // A download carries over credit that was too little for its next packet, so a round can be nearly
 // twice the usual length. A flow with nothing waiting may save as much, to last through that round.
 pub fn Flow.start_round(edit self) {
-  require @weight() is none
+  require @rank() is none
   claim @credit == 1500 + if @held == 0 { min(old @credit, 1499) } else { old @credit }
   claim @streak == if @held == 0 { old @streak } else { 0 }
   claim @sent_lately() == old @sent_this_round

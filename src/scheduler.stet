@@ -9,7 +9,7 @@
 // round.
 import ./counts { Counts }
 import ./excess { Excess }
-import ./flow { Flow, Payment, Weight }
+import ./flow { Flow, Payment, Rank }
 import ./line { Speed }
 import ./packet { Memory, Packet }
 import ./reservations { Refusal, Reservation, Reservations }
@@ -329,16 +329,16 @@ pub fn Scheduler.step(edit self, now: MonotonicTime) -> Step {
   if @held == 0 { return :idle }
   covered = @first_covered(now)
   payment: Payment = if covered is none { :turn } else { :allowance }
-  name = covered else lightest(@flows) else {
+  name = covered else next_in_round(@flows) else {
     for _, edit flow in @flows { flow.start_round() }
 
     // A turn is enough for any packet.
     prove any _, flow in @flows { flow.held > 0 }
     prove every _, flow in @flows {
-      if flow.held > 0 { flow.weight() is not none }
+      if flow.held > 0 { flow.rank() is not none }
     }
 
-    lightest(@flows) else never
+    next_in_round(@flows) else never
   }
 
   // This is a turn or nothing.
@@ -390,36 +390,35 @@ fn Scheduler.first_covered(self, now: MonotonicTime) -> Text? {
   (try best).1
 }
 
-spec fn is_lightest(flows: Map<Text, Flow>, name: Str) -> Bool {
-  flows.has(name) and flows[name].weight() is some(least) and every _, flow in flows {
-    if flow.weight() is some(weight) { least <= weight }
+spec fn is_next_in_round(flows: Map<Text, Flow>, name: Str) -> Bool {
+  flows.has(name) and flows[name].rank() is some(best) and every _, flow in flows {
+    if flow.rank() is some(rank) {
+      if rank.is_call == best.is_call { best.weight <= rank.weight } else { best.is_call }
+    }
   }
 }
 
-// Finds the lightest flow that has credit for its next packet.
-fn lightest(flows: Map<Text, Flow>) -> Text? {
-  claim (result is none) == every _, flow in flows { flow.weight() is none }
-  claim if result is some(name) { flows.has(name) and flows[name].weight() is not none }
-  claim if result is some(name) { is_lightest(flows, name) }
+// Of the flows that have credit for their next packets, finds the one whose rank goes first.
+fn next_in_round(flows: Map<Text, Flow>) -> Text? {
+  claim (result is none) == every _, flow in flows { flow.rank() is none }
+  claim if result is some(name) { is_next_in_round(flows, name) }
 
-  var best: Str? = none, best_weight: Weight = (false, 0)
+  var best: (Rank, Str)? = none
   for name, flow in flows {
-    invariant if best is some(so_far) {
-      flows.has(so_far) and flows[so_far].weight() == best_weight
+    invariant if best is some((so_far, leader)) {
+      flows.has(leader) and flows[leader].rank() == so_far
     }
 
     invariant every seen, other in flows {
-      if not _rest.has(seen) and other.weight() is some(weight) {
-        best is not none and best_weight <= weight
+      if not _rest.has(seen) and other.rank() is some(rank) {
+        best is some((so_far, _)) and not rank.goes_before(so_far)
       }
     }
 
-    weight = flow.weight() else continue
-    if best is none or weight < best_weight {
-      best = name
-      best_weight = weight
-    }
+    rank = flow.rank() else continue
+    if best is some((so_far, _)) and not rank.goes_before(so_far) { continue }
+    best = (rank, name[..])
   }
 
-  best
+  (try best).1
 }
