@@ -1,10 +1,6 @@
 // The bytes that one reservation may send ahead of the turns. They grow at the reserved rate.
-import ./line { Speed }
+import ./line { Speed, millibits_in_a_byte }
 import ./packet { Cost }
-
-// Amounts are in thousandths of a bit, which is what 1 kbit/s gives in a microsecond. So nothing is
-// lost to rounding, however often an allowance is used.
-pub const millibits_in_a_byte = 8000
 
 // An allowance holds this many bytes or this much time's worth, whichever is more.
 const ceiling_bytes = 3000

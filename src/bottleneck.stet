@@ -1,9 +1,9 @@
 // The queues and the line together. Nothing here waits or reads a clock.
-import ./allowance { millibits_in_a_byte }
 import ./counts { Counts }
 import ./delays { Delays, Waits }
 import ./flow { turn_size }
 import ./line { Line, Speed, crossing_time }
+import ./line_time { LineTime }
 import ./packet { Datagram, Memory, Packet }
 import ./pairs { Seat }
 import ./plain_queue { PlainQueue }
@@ -11,10 +11,8 @@ import ./reservations { Rate, Refusal, Reservation, Reservations }
 import ./scheduler { Departure, Scheduler }
 import ./tuning { RoundTrip, tuning_for }
 
-const turn_millibits = turn_size * millibits_in_a_byte
-
-// What an idle line could have carried, which no speed changes. Flows only remember two rounds.
-type UnusedMillibits = Int where 0 <= it <= 2 * turn_millibits
+// Flows only remember two rounds.
+const most_unused_bytes = 2 * turn_size
 
 pub type Bottleneck {
   pub readonly line: Line,
@@ -22,9 +20,8 @@ pub type Bottleneck {
   pub readonly scheduler: Scheduler,
   pub readonly ended: Counts = Counts {},  // for all the pairs that are over
 
-  // What had gone unused by `counted_at`, and hadn't yet ended a round.
-  unused: UnusedMillibits = 0,
-  counted_at: MonotonicTime = MonotonicTime.distant_past(),
+  // The idle time that hasn't yet ended a round.
+  unused: LineTime = LineTime(),
 
   plain_queue: PlainQueue,
   pub readonly delays: Map<Text, Delays> = Map(),  // for each open flow that has had a packet
@@ -98,7 +95,6 @@ pub fn Bottleneck.set_speed(edit self, speed: Speed, now: MonotonicTime) -> Refu
   if @scheduler.set_speed(speed, tuning, now, @line.free_at) is some(refusal) { return refusal }
 
   @unused = unused
-  @counted_at = now
   @line.set_speed(speed)
   @plain_queue.set_speed(speed)
   none
@@ -145,7 +141,7 @@ pub fn Bottleneck.arrive(edit self, to: Seat, take bytes: List<u8>, now: Monoton
   }
 
   // Nobody gains credit or looks lighter, unless the idle line could have carried a full packet.
-  claim if old @scheduler.held > 0 or (old self).unused_at(now) < 1500 * 8000 {
+  claim if old @scheduler.held > 0 or (old self).unused_at(now).millibits < 1500 * 8000 {
     every name, was in (old @scheduler).flows {
       @scheduler.flows.get(name) is some(flow)
         and (flow.credit == was.credit or name == to.name and flow.credit == 1500 < was.credit)
@@ -177,25 +173,27 @@ pub fn Bottleneck.arrive(edit self, to: Seat, take bytes: List<u8>, now: Monoton
 // call that had the line to itself would look heavy.
 fn Bottleneck.end_idle_rounds(edit self, now: MonotonicTime) {
   require @scheduler.held == 0
-  claim if (old self).unused_at(now) < 1500 * 8000 { identical(@scheduler, old @scheduler) }
+  claim if (old self).unused_at(now).millibits < 1500 * 8000 {
+    identical(@scheduler, old @scheduler)
+  }
 
   @unused = @unused_at(now)
-  @counted_at = now
-  while @unused >= turn_millibits {
-    @unused -= turn_millibits
+  while @unused.bytes() >= turn_size {
+    @unused.spend(turn_size)
     @scheduler.end_idle_round()
   }
 }
 
-fn Bottleneck.unused_at(self, now: MonotonicTime) -> UnusedMillibits {
+fn Bottleneck.unused_at(self, now: MonotonicTime) -> LineTime {
   // While nothing waits, it grows at the line's speed, from 2 ms after the line is free.
-  spec idle = max((now - max(@line.free_at + 2ms, @counted_at)).micros(), 0)
-  claim result
-    == min(@unused + if @scheduler.held == 0 { idle * @line.speed } else { 0 }, 3000 * 8000)
+  spec idle = max((now - max(@line.free_at + 2ms, @unused.counted_at)).micros(), 0)
+  claim result.millibits == min(
+    @unused.millibits + if @scheduler.held == 0 { idle * @line.speed } else { 0 },
+    3000 * 8000,
+  )
 
-  if @scheduler.held > 0 { return @unused }
-  idle_time = min(@line.idle_time(now), max(now - @counted_at, 0s))
-  Int(min(i128(idle_time.micros()) * @line.speed + @unused, 2 * turn_millibits))
+  idle_from = if @scheduler.held == 0 { @line.idle_from() } else { now }
+  @unused.counted_until(now, @line.speed, most_unused_bytes, from: idle_from)
 }
 
 // Takes the packet that should be sent now, if there is one.

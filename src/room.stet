@@ -4,15 +4,27 @@
 // demand, which counts both what it holds and its excess over a share of the line.
 import ./counts { Counts }
 import ./flow { Flow }
-import ./line { Speed, crossing_time }
+import ./line { Speed }
+import ./line_time { LineTime }
 import ./packet { Memory, max_cost }
 
-// Takes what the line could have carried since `shared_until` off the flows' excess, in equal parts
-// among those that have any. Rounds are no measure of that, since a download whose packets find no
-// room misses its turns.
+// This is far more than it takes to clear every pair's excess, so it only keeps the count in range.
+const most_unshared_bytes = 1 << 30
+
+// Counts the line's time so far at the speed that it had.
+pub fn change_speed(edit unshared: LineTime, from: Speed, to: Speed, now: MonotonicTime) {
+  unshared = unshared.counted_until(now, from, most_unshared_bytes)
+
+  // Unlike idle time, this is shared out in whole microseconds of the current speed. The remainder
+  // is under 125 bytes, but keeping it could change who loses a packet.
+  unshared.round_down(to)
+}
+
+// Takes the line's time off the flows' excess, in equal parts among those that have any. Rounds are
+// no measure of that, since a download whose packets find no room misses its turns.
 pub fn share_out(
   edit flows: Map<Text, Flow>,
-  edit shared_until: MonotonicTime,
+  edit unshared: LineTime,
   speed: Speed,
   now: MonotonicTime,
 ) {
@@ -25,12 +37,11 @@ pub fn share_out(
       and flow.is_same_but_for_excess(was)
   }
 
-  // This visits every flow, so it isn't done for each small packet.
-  if now - shared_until < crossing_time(speed, max_cost) { return }
+  bytes = unshared.counted_until(now, speed, most_unshared_bytes).bytes()
 
-  // Even the slowest line clears every excess in two days, and much longer could overflow.
-  bytes = min(now - shared_until, 48h).micros() * speed / 8000
-  shared_until = now
+  // This visits every flow, so it isn't done for each small packet.
+  if bytes < max_cost { return }
+  unshared = LineTime.starting_at(now)
   senders = flows.count((_, flow) => flow.excess.bytes > 0)
   if senders == 0 { return }
   for _, edit flow in flows { flow.excess.reduce(bytes / senders) }

@@ -11,6 +11,7 @@ import ./counts { Counts }
 import ./excess { Excess }
 import ./flow { Flow, Payment, Rank }
 import ./line { Speed }
+import ./line_time { LineTime }
 import ./packet { Memory, Packet }
 import ./reservations { Refusal, Reservation, Reservations }
 import ./room
@@ -24,8 +25,8 @@ pub type Scheduler {
   pub readonly flows: Map<Text, Flow> = Map(),
   pub readonly held: Size = 0,
 
-  // The line's time until then has been taken off the flows' excess.
-  shared_until: MonotonicTime = MonotonicTime.distant_past(),
+  // The line's time that hasn't yet been taken off the flows' excess.
+  unshared: LineTime = LineTime(),
 }
   claim @held == @flows.values().sum(flow => flow.held)
   claim @held <= @memory
@@ -84,8 +85,7 @@ pub fn Scheduler.set_speed(
   old_speed = @reservations.line_speed
   if @reservations.set_line_speed(speed) is some(refusal) { return refusal }
 
-  // Time that hasn't been shared out keeps its worth in bytes.
-  @shared_until = now - (now - @shared_until) * old_speed / speed
+  room.change_speed(edit @unshared, old_speed, speed, now)
   for _, edit flow in @flows {
     flow.change_interval(@tuning.interval, tuning.interval, now, free_at)
   }
@@ -150,7 +150,7 @@ pub fn Scheduler.add(edit self, name: Str, take packet: Packet) {
     }
   }
 
-  room.share_out(edit @flows, edit @shared_until, @reservations.line_speed, packet.arrived_at)
+  room.share_out(edit @flows, edit @unshared, @reservations.line_speed, packet.arrived_at)
   edit flow = open_flow(edit @flows, name)
   @held += packet.cost()
   flow.excess.add(packet.cost())

@@ -167,6 +167,17 @@ test "the line's time is shared among the flows that have an excess, at the spee
   expect scheduler.flows.values().map(flow => flow.excess.bytes) == [11_000, 500, 0, 100]
 }
 
+test "time that's still to be shared is rounded down to whole microseconds of a new speed" {
+  // At 1,000 kbit/s a byte takes 8 µs, and at the new speed a microsecond carries 125.
+  (time, carried) = each((12999us, 1500), (13ms, 1625))
+  var scheduler = scheduler_of(["a", "new"])
+  scheduler.add_many("a", 2, cost: 1500)
+  now = start + time
+  expect scheduler.set_speed(1_000_000, tuning_for(1_000_000, 100ms), now, free_at: start) is none
+  scheduler.add("new", packet_costing(100, now))
+  expect scheduler.flows["a"].excess.bytes == 3000 - carried
+}
+
 test "what an allowance has paid for doesn't count against its flow when memory overflows" {
   var scheduler = scheduler_of(["r", "d"], memory: 1500)
   scheduler.allow("r", 3000)
