@@ -131,17 +131,17 @@ pub fn Flow.push(edit self, take packet: Packet, reserved: Rate, interval: Inter
 }
 
 // Whether the flow has been sending small packets within its share, and has another one next.
-pub fn Flow.is_call(self) -> Bool {
-  claim result == (@streak == 3000 and @queue().first() is some(next) and next.cost() <= 400)
-
-  @streak == call_streak and @waiting.first() is some(next) and next.cost() <= small_cost
+pub spec fn Flow.is_call(self) -> Bool {
+  @streak == 3000 and @queue().first() is some(next) and next.cost() <= 400
 }
 
 // It's none if there's no next packet, or no credit for it.
 pub fn Flow.rank(self) -> Rank? {
+  claim if result is some(rank) { rank.is_call == @is_call() }
+
   cost = (try @waiting.first()).cost()
   if cost > @credit { return none }
-  Rank { is_call: @is_call(), weight: @sent_lately() + cost }
+  Rank { is_call: @streak == call_streak and cost <= small_cost, weight: @sent_lately() + cost }
 }
 
 pub fn Flow.sent_lately(self) -> Int { @sent_last_round + @sent_this_round }

@@ -19,10 +19,10 @@ pub fn LineTime.counted_until(
   most_bytes: u32,
   from: MonotonicTime = MonotonicTime.distant_past(),
 ) -> LineTime {
-  // At the highest speed, a few months would overflow an Int.
-  added = i128(max(now - max(from, @counted_at), 0s).micros()) * speed
+  // A Duration stops growing far above the limit, where an Int would overflow.
+  added = (max(now - max(from, @counted_at), 0s) * speed).micros()
   LineTime {
-    millibits: Int(min(added + @millibits, Int(most_bytes) * millibits_in_a_byte)),
+    millibits: min(@millibits + added, Int(most_bytes) * millibits_in_a_byte),
     counted_at: now,
   }
 }

@@ -146,7 +146,7 @@ fn greediest(flows: Map<Text, Flow>, share: Size) -> Text? {
       _rest.has(seen) or other.held <= share or demand(other) <= most
     }
 
-    if flow.held > share and demand(flow) > most {
+    if demand(flow) > most and flow.held > share {
       best = name
       most = demand(flow)
     }
