@@ -1,8 +1,6 @@
 // Sets the report's delays against a list of every packet's wait, here and in a plain queue.
-import ./bottleneck { Bottleneck }
-import ./fixtures { start }
 import ./packet { Cost }
-import ./pairs { Seat }
+import ./trials { Trial }
 
 const memory = 15_000
 
@@ -16,45 +14,42 @@ data History { actual: List<Duration> = [], plain: List<Duration?> = [] }
 
 data Place { cost: Int, leaves_at: MonotonicTime, crossed_at: MonotonicTime }
 
-type Trial {
-  bottleneck: Bottleneck,
+type Model {
+  trial: Trial,
   kbit: Kbit,
-  now: MonotonicTime = start,
   histories: Map<Text, History> = Map(),  // for each row of the report
   places: List<Place> = [],               // all that the plain queue ever took
 }
 
-fn Trial.open(edit self, name: Str) {
-  @bottleneck.open(name)
-  @histories[name] = History {}
+fn Model.new() -> Model {
+  names = Name.all.map(name => name.name)
+  var model = Model { trial: Trial(800, names, memory, round_trip: 20ms), kbit: 800 }
+  for row in names + ["(all)"] { model.histories[row] = History {} }
+  model
 }
 
-fn Trial.plain_wait(edit self, cost: Int) -> Duration? {
-  held = @places.sum(place => if place.leaves_at > @now { place.cost } else { 0 })
+fn Model.plain_wait(edit self, cost: Int) -> Duration? {
+  held = @places.sum(place => if place.leaves_at > @trial.now { place.cost } else { 0 })
   if held + cost > memory { return none }
-  begins_at = max(@places.last()?.crossed_at else MonotonicTime.distant_past(), @now - 2ms)
+  begins_at = max(@places.last()?.crossed_at else MonotonicTime.distant_past(), @trial.now - 2ms)
   crossed_at = begins_at + (cost * 8000).ceil_div(@kbit) * 1us
   @places.push(Place { cost, leaves_at: begins_at, crossed_at })
-  max(begins_at - @now, 0s)
+  max(begins_at - @trial.now, 0s)
 }
 
-fn Trial.offer(edit self, name: Str, cost: Int) {
-  @bottleneck.arrive(Seat { name, side: :first }, List.filled(cost - 28, u8(0)), @now)
+fn Model.offer(edit self, name: Str, cost: Int) {
+  @trial.send(cost, name)
   wait = @plain_wait(cost)
   for row in [name, "(all)"] { @histories[row].plain.push(wait) }
 }
 
-fn Trial.pause(edit self, time: Duration) {
-  ends_at = @now + time
-  while @bottleneck.next_departure_at() is some(due) and due <= ends_at {
-    @now = max(@now, due)
-    departure = @bottleneck.depart(@now) else panic("a packet was due")
+fn Model.pause(edit self, time: Duration) {
+  ends_at = @trial.now + time
+  while @trial.depart_by(ends_at) is some(departure) {
     for row in [departure.name, "(all)"] {
-      @histories[row].actual.push(@now - departure.packet.arrived_at)
+      @histories[row].actual.push(@trial.now - departure.packet.arrived_at)
     }
   }
-
-  @now = ends_at
 }
 
 fn summary_of(waits: [Duration]) -> Waits {
@@ -66,28 +61,26 @@ fn summary_of(waits: [Duration]) -> Waits {
 }
 
 fn expect_true_delays(steps: [Step]) {
-  var trial = Trial { bottleneck: Bottleneck(800, memory, round_trip: 20ms), kbit: 800 }
-  trial.histories["(all)"] = History {}
-  for name in Name.all { trial.open(name.name) }
+  var model = Model()
   for step in steps {
     match step {
       :stream(name, cost, count) => for _ in 0..count {
-        trial.offer(name.name, cost)
-        trial.pause(5ms)
+        model.offer(name.name, cost)
+        model.pause(5ms)
       }
-      :pause(ms) => trial.pause(Int(ms) * 1ms)
+      :pause(ms) => model.pause(Int(ms) * 1ms)
       :speed(kbit) => {
-        expect trial.bottleneck.set_speed(kbit, trial.now) is none
-        trial.kbit = kbit
+        model.trial.set_speed(kbit)
+        model.kbit = kbit
       }
       :rejoin(name) => {
-        trial.bottleneck.close(name.name)
-        trial.open(name.name)
+        model.trial.rejoin(name.name)
+        model.histories[name.name] = History {}
       }
     }
 
-    for row in trial.bottleneck.report_rows() {
-      history = trial.histories[row.name]
+    for row in model.trial.bottleneck.report_rows() {
+      history = model.histories[row.name]
       expect row.delays.actual == summary_of(history.actual)
       expect row.delays.plain == summary_of(history.plain.filter_map(wait => wait))
       expect row.delays.plain_dropped == history.plain.count(wait => wait is none)

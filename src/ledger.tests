@@ -1,9 +1,8 @@
 // Sets who goes next against a plain ledger of allowances, which is topped up as time passes.
-import ./bottleneck { Bottleneck }
-import ./fixtures { start }
 import ./packet { Cost, Packet }
-import ./pairs { Seat }
 import ./reservations { Reservation }
+import ./scheduler { Departure }
+import ./trials { Trial }
 
 type Name = c | a | b
 type Kbit = Int where 0 <= it <= 700
@@ -28,36 +27,33 @@ fn Account.grow(edit self, time: Duration) {
 
 fn Account.covers(self, packet: Packet) -> Bool { @millibits / 8000 >= packet.datagram.size + 28 }
 
-type Trial {
-  bottleneck: Bottleneck,
-  unreserved: Bottleneck,  // gets the same packets, and no reservations
-  accounts: Map<Text, Account> = Map(),
+type Ledger {
+  trial: Trial,
+  unreserved: Trial,  // gets the same packets, and no reservations
+  accounts: Map<Text, Account>,
   line_kbit: LineKbit = 800,
   all_packets_paid: Int = 0,
-  now: MonotonicTime = start,
 }
 
-fn Trial.new() -> Trial {
-  var bottleneck = Bottleneck(800, memory: 30_000, round_trip: 20ms)
-  for name in Name.all { bottleneck.open(name.name) }
-  var trial = Trial { bottleneck, unreserved: bottleneck }
-  for name in Name.all { trial.accounts[name.name] = Account {} }
-  trial
+fn Ledger.new() -> Ledger {
+  names = Name.all.map(name => name.name)
+  trial = Trial(800, names, memory: 30_000, round_trip: 20ms)
+  Ledger { trial, unreserved: trial, accounts: Map.of(names, name => (copy name, Account {})) }
 }
 
-fn Trial.reserved_kbit(self) -> Int { @accounts.values().sum(account => account.kbit) }
+fn Ledger.reserved_kbit(self) -> Int { @accounts.values().sum(account => account.kbit) }
 
-fn Trial.set_speed(edit self, kbit: LineKbit) {
-  refusal = @bottleneck.set_speed(kbit, @now)
+fn Ledger.set_speed(edit self, kbit: LineKbit) {
+  refusal = @trial.bottleneck.set_speed(kbit, @trial.now)
   expect (refusal is none) == (@reserved_kbit() <= kbit * 3 / 4)
   if refusal is not none { return }
-  expect @unreserved.set_speed(kbit, @now) is none
+  @unreserved.set_speed(kbit)
   @line_kbit = kbit
 }
 
-fn Trial.reserve(edit self, name: Str, kbit: Kbit) {
+fn Ledger.reserve(edit self, name: Str, kbit: Kbit) {
   free = @line_kbit * 3 / 4 - @reserved_kbit() + @accounts[name].kbit
-  refusal = @bottleneck.reserve(Reservation { name, kbit }, @now)
+  refusal = @trial.bottleneck.reserve(Reservation { name, kbit }, @trial.now)
   if kbit > free {
     expect refusal == :only_free(free)
     return
@@ -69,15 +65,13 @@ fn Trial.reserve(edit self, name: Str, kbit: Kbit) {
   if kbit == 0 { account.millibits = 0 } else { account.grow(0s) }
 }
 
-fn Trial.move_clock(edit self, to: MonotonicTime) {
-  for _, edit account in @accounts { account.grow(to - @now) }
-  @now = to
+fn Ledger.grow(edit self, time: Duration) {
+  for _, edit account in @accounts { account.grow(time) }
 }
 
-fn Trial.send_one(edit self) {
-  sent = @bottleneck.depart(@now) else panic("a packet was due")
+fn Ledger.record(edit self, sent: Departure) {
   is_covered = @accounts[sent.name].covers(sent.packet)
-  for name, flow in @bottleneck.scheduler.flows {
+  for name, flow in @trial.bottleneck.scheduler.flows {
     if name != sent.name and flow.waiting.first() is some(next) and @accounts[name].covers(next) {
       expect is_covered and sent.packet.arrived_at <= next.arrived_at
       expect sent.packet.arrived_at < next.arrived_at or sent.name < name
@@ -90,29 +84,31 @@ fn Trial.send_one(edit self) {
   @all_packets_paid += 1
 }
 
-fn Trial.pause(edit self, time: Duration) {
-  ends_at = @now + time
-  while @bottleneck.next_departure_at() is some(due) and due <= ends_at {
-    @move_clock(max(@now, due))
-    @send_one()
+fn Ledger.pause(edit self, time: Duration) {
+  ends_at = @trial.now + time
+  loop {
+    before = @trial.now
+    sent = @trial.depart_by(ends_at)
+    @grow(@trial.now - before)
+    @record(sent else break)
   }
 
-  @move_clock(ends_at)
+  // Only its plain queue is compared, so nothing has to leave it.
+  @unreserved.now = ends_at
 }
 
-fn Trial.stream(edit self, names: [Name], cost: Cost, count: Int) {
+fn Ledger.stream(edit self, names: [Name], cost: Cost, count: Int) {
   for _ in 0..count {
     for name in names {
-      seat = Seat { name: name.name, side: :first }
-      @bottleneck.arrive(seat, List.filled(cost - 28, u8(0)), @now)
-      @unreserved.arrive(seat, List.filled(cost - 28, u8(0)), @now)
+      @trial.send(cost, name.name)
+      @unreserved.send(cost, name.name)
     }
 
     @pause(5ms)
   }
 }
 
-fn Trial.play(edit self, step: Step) {
+fn Ledger.play(edit self, step: Step) {
   match step {
     :reserve(name, kbit) => @reserve(name.name, kbit)
     :speed(kbit) => @set_speed(kbit)
@@ -121,29 +117,28 @@ fn Trial.play(edit self, step: Step) {
     :pause(micros) => @pause(Int(micros) * 1us)
     :rest => @pause(30s)
     :rejoin(name) => {
-      @bottleneck.close(name.name)
-      @bottleneck.open(name.name)
+      @trial.rejoin(name.name)
       @accounts[name.name].packets_paid = 0
     }
   }
 
   total = Account { kbit: @reserved_kbit(), packets_paid: @all_packets_paid }
-  for row in @bottleneck.report_rows() {
+  for row in @trial.bottleneck.report_rows() {
     account = @accounts.get(row.name) else total
     expect row.reserved_kbit == account.kbit and row.counts.reserved_sent == account.packets_paid
   }
 
-  expect @bottleneck.all_delays.plain == @unreserved.all_delays.plain
+  expect @trial.bottleneck.all_delays.plain == @unreserved.bottleneck.all_delays.plain
 }
 
 test "packets go ahead just when a plain ledger covers them" (first: Kbit, steps: Steps) {
-  var trial = Trial()
-  for name in ["a", "b"] { trial.reserve(name, first / 3) }
-  for step in steps { trial.play(step) }
+  var ledger = Ledger()
+  for name in ["a", "b"] { ledger.reserve(name, first / 3) }
+  for step in steps { ledger.play(step) }
 }
 
 test "the ledger holds through drops, changes of rate or speed, and joining again" {
-  var trial = Trial()
+  var ledger = Ledger()
   steps: Steps = [
     :reserve(:c, 500),
     :reserve(:a, 101),
@@ -162,8 +157,8 @@ test "the ledger holds through drops, changes of rate or speed, and joining agai
     :chorus(900, 200),
   ]
 
-  for step in steps { trial.play(step) }
-  counts = trial.bottleneck.scheduler.flows["a"].counts
+  for step in steps { ledger.play(step) }
+  counts = ledger.trial.flow("a").counts
   expect counts.dropped_early > 0 and counts.dropped_for_room > 0
   expect 0 < counts.reserved_sent < counts.delivered
 }

@@ -1,43 +1,30 @@
 // Who loses packets when drawn downloads fill a small memory.
-import ./bottleneck { Bottleneck }
 import ./fixtures { start }
 import ./packet { Cost }
-import ./pairs { Seat }
+import ./trials { Trial }
 
 // At this speed a byte takes a microsecond.
 const kbit = 8000
 
 data Sender { name: Text, cost: Cost, bunch: Int = 1, gap: Duration, next_at: MonotonicTime }
 
-type Trial { bottleneck: Bottleneck, senders: List<Sender>, now: MonotonicTime = start }
-
-fn Trial.new(senders: [Sender], idle_pairs: Int, memory: Int) -> Trial {
-  var bottleneck = Bottleneck(kbit, memory, round_trip: 100ms)
-  for sender in senders { bottleneck.open(sender.name) }
-  for number in 0..idle_pairs { bottleneck.open("idle-{number}") }
-  Trial { bottleneck, senders }
+fn trial_of(senders: [Sender], idle_pairs: Int, memory: Int) -> Trial {
+  var trial = Trial(kbit, senders.map(sender => sender.name[..]), memory)
+  for number in 0..idle_pairs { trial.bottleneck.open("idle-{number}") }
+  trial
 }
 
-fn Trial.play(edit self, time: Duration) {
+fn Trial.play(edit self, edit senders: [Sender], time: Duration) {
   ends_at = @now + time
   while @now < ends_at {
-    edit sender = @senders.min_by(each => each.next_at) else panic("there are no senders")
-    while @bottleneck.next_departure_at() is some(due) and due <= sender.next_at {
-      _ = @bottleneck.depart(max(@now, due))
-    }
-
-    @now = sender.next_at
+    edit sender = senders.min_by(each => each.next_at) else panic("there are no senders")
+    @wait(sender.next_at - @now)
+    @send(sender.cost, sender.name, count: sender.bunch)
     sender.next_at += sender.gap
-    seat = Seat { name: sender.name, side: :first }
-    for _ in 0..sender.bunch {
-      @bottleneck.arrive(seat, List.filled(sender.cost - 28, u8(0)), @now)
-    }
   }
 }
 
-fn Trial.lost_for_room(self, name: Str) -> Int {
-  @bottleneck.scheduler.flows[name].counts.dropped_for_room
-}
+fn Trial.lost_for_room(self) -> Int { @flow().counts.dropped_for_room }
 
 type LargeCost = Int where 750 <= it <= 1500
 type PercentOver = Int where 110 <= it <= 600
@@ -73,33 +60,33 @@ test "a pair within its share of the line loses nothing for room, while download
   most = (downloads.map(download => download.cost).min() else 1500) * (pairs + idle_pairs)
   if most <= least { return }
   memory = least + (min(most, 1500 * pairs) - least) * percent_of_memory / 100
-  var trial = Trial(senders, idle_pairs, memory)
+  var trial = trial_of(senders, idle_pairs, memory)
 
   // At first, nothing tells a download from a light pair.
   round = 1500 * pairs * 1us
-  trial.play(66ms + round * 40)
-  lost_at_first = trial.lost_for_room("ours")
-  trial.play(round * 60)
-  expect trial.lost_for_room("ours") == lost_at_first
+  trial.play(edit senders, 66ms + round * 40)
+  lost_at_first = trial.lost_for_room()
+  trial.play(edit senders, round * 60)
+  expect trial.lost_for_room() == lost_at_first
 }
 
 test "a light pair keeps a bunch of three full packets, beside downloads that hold one each" {
   var senders =
     List.filled_by(12, at => Sender { name: "download-{at}", cost: 1433, gap: 5ms, next_at: start })
   senders.push(Sender { name: "ours", cost: 1500, bunch: 3, gap: 120ms, next_at: start + 50ms })
-  var trial = Trial(senders, idle_pairs: 0, memory: 15_000)
-  trial.play(2s)
-  expect trial.lost_for_room("ours") == 0
+  var trial = trial_of(senders, idle_pairs: 0, memory: 15_000)
+  trial.play(edit senders, 2s)
+  expect trial.lost_for_room() == 0
 }
 
 test "downloads that fill the memory share the line, even if one sends far more than the other" {
-  senders = [
+  var senders = [
     Sender { name: "fast", cost: 1500, gap: 100us, next_at: start },
     Sender { name: "slow", cost: 1500, gap: 2ms, next_at: start },
   ]
-  var trial = Trial(senders, idle_pairs: 200, memory: 15_000)
-  trial.play(3s)
+  var trial = trial_of(senders, idle_pairs: 200, memory: 15_000)
+  trial.play(edit senders, 3s)
   for sender in senders {
-    expect (trial.bottleneck.scheduler.flows[sender.name].counts.delivered - 1000).abs() <= 4
+    expect (trial.flow(sender.name).counts.delivered - 1000).abs() <= 4
   }
 }

@@ -1,83 +1,15 @@
 // Who waits and who loses packets, for drawn senders on drawn lines. These say what a caller would
 // notice, and use none of the scheduler's own terms.
-import ./bottleneck { Bottleneck }
 import ./fixtures { start }
-import ./flow { Flow }
 import ./line { Speed }
 import ./packet { Cost }
-import ./pairs { Seat }
 import ./reservations { Reservation }
+import ./trials { Costs, Trial }
 
 type Kbit = Int where 32 <= it <= 4000
 type SmallCost = Int where 60 <= it <= 300
 type FullPackets = Int where 5 <= it <= 300
 type StandingQueue = Int where 20 <= it <= 100
-
-// A download sends packets of these sizes, over and over.
-type Costs = List<Cost> where 1 <= it.size <= 3
-
-// The pair "ours", beside downloads that are always backed up.
-type Trial {
-  bottleneck: Bottleneck,
-  downloads: Map<Text, Costs> = Map(),
-  now: MonotonicTime = start,
-}
-
-fn Trial.new(kbit: Kbit) -> Trial {
-  var bottleneck = Bottleneck(kbit, memory: 1 << 24, round_trip: 100ms)
-  bottleneck.open("ours")
-  Trial { bottleneck }
-}
-
-fn Trial.flow(self, name: Str = "ours") -> read Flow { @bottleneck.scheduler.flows[name] }
-
-fn Trial.time_for(self, bytes: Int) -> Duration {
-  (bytes * 8000).ceil_div(@bottleneck.line.speed) * 1us
-}
-
-fn Trial.send(edit self, cost: Int, name: Str = "ours") {
-  @bottleneck.arrive(Seat { name, side: :first }, List.filled(cost - 28, u8(0)), @now)
-}
-
-fn Trial.set_speed(edit self, kbit: Speed) { expect @bottleneck.set_speed(kbit, @now) is none }
-
-fn Trial.feed(edit self, download: Str) {
-  costs = @downloads[download]
-  @send(costs[@flow(download).counts.received % costs.size], download)
-}
-
-fn Trial.start_download(edit self, name: Str, costs: Costs) {
-  @downloads[name] = costs
-  @bottleneck.open(name)
-  for _ in 0..2 { @feed(name) }
-}
-
-fn Trial.start_downloads(edit self, count: Int) {
-  for number in 0..count { @bottleneck.open("download-{number}") }
-  for number in 0..count { @start_download("download-{number}", [1500]) }
-}
-
-fn Trial.wait(edit self, time: Duration) {
-  ends_at = @now + time
-  while @bottleneck.next_departure_at() is some(due) and due <= ends_at {
-    @now = max(@now, due)
-    departure = @bottleneck.depart(@now) else panic("a packet was due")
-    if departure.name != "ours" { @feed(departure.name) }
-  }
-
-  @now = ends_at
-}
-
-// Waits until the line is idle, and returns who sent each packet.
-fn Trial.drain(edit self) -> List<Text> {
-  var senders = List<Text>()
-  while @bottleneck.next_departure_at() is not none {
-    senders.push(@bottleneck.depart(@now)?.name else panic("a packet was due"))
-    @now = max(@now, @bottleneck.line.free_at)
-  }
-
-  senders
-}
 
 type FewDownloads = Int where 0 <= it <= 5
 type PercentOfShare = Int where 1 <= it <= 50
@@ -91,7 +23,7 @@ test "after one burst, a pair that stays within half its share loses nothing" (
 ) {
   var trial = Trial(kbit)
   trial.start_downloads(downloads)
-  for _ in 0..burst { trial.send(1500) }
+  trial.send(1500, count: burst)
   for _ in 0..burst * 1500 * percent / 25 / cost {
     trial.wait(trial.time_for(cost) * (downloads + 1) * 100 / percent)
     trial.send(cost)
@@ -317,9 +249,9 @@ test "a burst that's waiting loses nothing, whatever speeds are set afterwards" 
   trial.start_downloads(downloads)
 
   // Most of it comes at the last moment, so the queue doesn't look as if it's draining.
-  for _ in 0..8 { trial.send(1500) }
+  trial.send(1500, count: 8)
   trial.wait(100ms + trial.time_for(1500) * 2)
-  for _ in 0..burst { trial.send(1500) }
+  trial.send(1500, count: burst)
   for speed in speeds {
     trial.set_speed(speed)
     trial.wait(10ms)
