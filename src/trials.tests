@@ -93,3 +93,11 @@ pub fn Trial.drain(edit self) -> List<Text> {
   @now = max(@now, @bottleneck.line.free_at)
   senders
 }
+
+// Sends all that's due, and returns how many bytes that was. It's for tests that move the clock
+// themselves, as a timer that wakes late would.
+pub fn Trial.flush(edit self) -> Int {
+  var bytes = 0
+  while @bottleneck.depart(@now) is some(departure) { bytes += departure.packet.cost() }
+  bytes
+}
