@@ -86,6 +86,14 @@ pub fn Trial.wait(edit self, time: Duration) {
   while @depart_by(deadline) is not none {}
 }
 
+// Keeps our queue standing until its next packet goes on the line, and returns how many it lost.
+pub fn Trial.stand(edit self, packets: Int = 50) -> Int {
+  lost = @flow().counts.dropped_early
+  while @flow().waiting.size < packets { @send(1500) }
+  @wait(max(@bottleneck.line.free_at - @now, 0s))
+  @flow().counts.dropped_early - lost
+}
+
 // Waits until the line is idle, and returns who sent each packet.
 pub fn Trial.drain(edit self) -> List<Text> {
   var senders = List<Text>()
