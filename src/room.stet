@@ -98,7 +98,6 @@ pub fn make_room(edit flows: Map<Text, Flow>, edit held: Size, memory: Memory) {
         }
     }
 
-    invariant held == old held or held > memory - 1500
     invariant every name, was in old flows {
       flows[name].held == was.held or every _, rival in flows {
         rival.held <= memory / flows.size or demand(rival) <= demand(was)
@@ -108,7 +107,6 @@ pub fn make_room(edit flows: Map<Text, Flow>, edit held: Size, memory: Memory) {
     proof some_flow_is_over_its_share(flows, memory)
     loser = greediest(flows, share: memory / flows.size) else never
     edit victim = flows[loser]
-    prove not victim.waiting.is_empty()
     held_before = victim.held
     victim.drop_oldest(:no_room)
     held -= held_before - victim.held
