@@ -33,6 +33,9 @@ pub type Bottleneck {
   // Whatever was waiting when a pair ended is counted as dropped.
   claim @ended.unsettled() == 0
 
+  // No pause is worth more than two rounds.
+  claim @unused.millibits <= 3000 * 8000
+
   // The reservations are limited by this line's speed.
   claim @scheduler.reservations.line_speed == @line.speed
 

@@ -123,9 +123,13 @@ pub fn Scheduler.add(edit self, name: Str, take packet: Packet) {
     and @flows.get(name) is some(flow)
     and flow.has_received(packet, was, @reservations.kbit_of(name), @tuning.interval)
 
+  // That flow's excess grows by just this packet, once the line's time has been shared out.
   claim Excess.add(cost: packet.cost()) called
+  claim packet.cost()
+    <= @flows[name].excess.bytes
+    <= (old @flows)[name].excess.bytes + packet.cost()
 
-  // It's set against its own name's rate.
+  // The packet is set against its own name's rate.
   claim before Flow.push(_, queued, reserved, interval) {
     queued == packet
       and reserved == (old @reservations).kbit_of(name)
