@@ -229,8 +229,8 @@ Stet proves these rules for every input, one stage of the relay at a time.
   leaves unchanged and in order unless it's dropped. In every row of the report, the packets
   received equal those delivered, dropped and waiting.
 - **The line.** Whenever the relay looks, it releases a packet exactly if the line is free and one
-  is waiting. In any stretch of time, it releases no more than the line carries at its highest speed
-  in that time and 2 ms, plus one packet.
+  is waiting. In any stretch of time, it releases no more than the line carries in that time and
+  2 ms, plus one packet. If the speed changes in that time, the proof goes by the highest.
 - **Turns.** Among pairs that have credit for their next packet, calls under way go first, and then
   the lighter pair. While one pair has packets waiting, no other gets 6,000 bytes ahead of it in
   turns, however it pauses.
@@ -238,8 +238,8 @@ Stet proves these rules for every input, one stage of the relay at a time.
   reservations. Every pair keeps its packets, counts, delays, credit and allowance through a change.
 - **Reservations.** They never add up to over three quarters of the speed. A covered packet at the
   front of its queue is never passed over for one that isn't covered or came later. While its name
-  stays reserved, a pair spends no more allowance than its highest rate gives in that time, plus one
-  full allowance.
+  stays reserved, a pair spends no more allowance in any stretch of time than its highest rate gives
+  in that time, plus one full allowance.
 - **Room.** The waiting packets never exceed `--memory`. None is dropped for room unless memory
   overflows, and then only from a pair that's over its share and has the most.
 - **Early drops.** A burst loses nothing while its pair lasts, if its queue fits in the free memory
